@@ -1,0 +1,15 @@
+# Notes
+
+## Open questions about the spec
+- **Does an unplanned combination fail a schedule?** Here it doesn't, unless a listed key is cut to it. Almost every master-keyed lock accepts some, so no schedule would pass. "Accounted for" is taken to mean that the report gives each lock's accepted depths, counts its combinations as intended, wrong or unlisted, and lists every one on request.
+- **Is a key that no lock names an incomplete entry?** Here it isn't, since that's how to check that a lost or retired key opens nothing. It's checked like any other key, and the report points it out.
+- **Are there depth limits besides the step and the wafer?** The spec gives no shallowest or deepest cut, so none is checked.
+- **Can one schedule mix locks with different numbers of pins?** Here it can't, since the spec doesn't say how a longer key sits in a shorter lock.
+
+## Rules that must always hold
+1. Every listed key that opens a wrong door is named along with that door, and no key is accused of a door that it can't open or is meant to open.
+2. Every combination that a lock accepts is accounted for, exactly once.
+3. A key is flagged wherever its neighboring cuts differ by more than my allowed step, and nowhere else.
+4. A lock is flagged wherever it would need a wafer thinner than my minimum, and nowhere else.
+5. A schedule with an unreadable or incomplete entry never passes.
+6. A readable schedule passes exactly when it has no wrong door, no step that's too large and no wafer that's too thin.
