@@ -48,3 +48,111 @@ pub fn Pinning.accepts(self, cuts: [Depth]) -> Bool {
 
   true
 }
+
+// A master wafer, which fills the gap between two depths at one position.
+pub data Wafer { position: Size, shallow: Depth, deep: Depth }
+
+pub fn Wafer.thickness(self) -> Int { @deep - @shallow }
+
+// Whether the wafer's two depths are next to each other in the chamber.
+pub spec fn Chamber.holds(self, wafer: Wafer) -> Bool {
+  any i in 1..@depths.size { @depths[i - 1] == wafer.shallow and @depths[i] == wafer.deep }
+}
+
+pub spec fn Pinning.holds(self, wafer: Wafer) -> Bool {
+  wafer.position < @chambers.size and @chambers[wafer.position].holds(wafer)
+}
+
+fn Chamber.wafers(self, position: Size) -> List<Wafer> {
+  claim every wafer: Wafer {
+    result.has(wafer) == (wafer.position == position and @holds(wafer))
+  }
+
+  List.filled_by(@depths.size - 1, i => Wafer {
+    position,
+    shallow: @depths[i],
+    deep: @depths[i + 1],
+  })
+}
+
+pub fn Pinning.wafers(self) -> List<Wafer> {
+  claim every wafer: Wafer { result.has(wafer) == @holds(wafer) }
+
+  var wafers = List<Wafer>()
+  for position, chamber in @chambers {
+    invariant every wafer: Wafer {
+      wafers.has(wafer) == (wafer.position < position and @holds(wafer))
+    }
+
+    wafers.append(chamber.wafers(position))
+  }
+
+  wafers
+}
+
+// The wafer that sits on a depth is no thicker than the distance to any deeper one.
+proof fn wafer_fits_between(pinning: Pinning, position: Size, shallow: Depth, deep: Depth) {
+  require position < pinning.chambers.size, shallow < deep
+  require pinning.chambers[position].depths.has(shallow)
+  require pinning.chambers[position].depths.has(deep)
+  claim any wafer: Wafer { pinning.holds(wafer) and wafer.thickness() <= deep - shallow }
+
+  depths = pinning.chambers[position].depths
+  prove every j in 0..depths.size {
+    every i in 0..j { depths[i] < depths[j] }
+  }
+
+  if depths.find(shallow) is some(at) {
+    prove at + 1 < depths.size and depths[at + 1] <= deep
+    prove pinning.holds(Wafer { position, shallow, deep: depths[at + 1] })
+  }
+}
+
+// So keys that differ by too little always show up as a thin wafer.
+pub proof fn close_keys_need_thin_wafer(
+  schedule: Schedule,
+  lock: Size,
+  pinning: Pinning,
+  min_wafer: Depth,
+) {
+  require lock < schedule.locks.size, pinning.is_for(schedule, lock)
+  claim if schedule.needs_thin_wafer(lock, min_wafer) {
+    any wafer: Wafer { pinning.holds(wafer) and wafer.thickness() < min_wafer }
+  }
+
+  prove every position in 0..schedule.pins {
+    every a in schedule.locks[lock].intended {
+      every b in schedule.locks[lock].intended {
+        if 0 < schedule.keys[b].cuts[position] - schedule.keys[a].cuts[position] < min_wafer {
+          any wafer: Wafer { pinning.holds(wafer) and wafer.thickness() < min_wafer }
+        }
+      }
+    }
+  } by {
+    wafer_fits_between(
+      pinning,
+      position,
+      schedule.keys[a].cuts[position],
+      schedule.keys[b].cuts[position],
+    )
+  }
+}
+
+// And a thin wafer always comes from two such keys.
+pub proof fn thin_wafer_needs_close_keys(
+  schedule: Schedule,
+  lock: Size,
+  pinning: Pinning,
+  wafer: Wafer,
+  min_wafer: Depth,
+) {
+  require lock < schedule.locks.size, pinning.is_for(schedule, lock)
+  require pinning.holds(wafer), wafer.thickness() < min_wafer
+  claim schedule.needs_thin_wafer(lock, min_wafer)
+
+  prove wafer.shallow < wafer.deep
+  prove pinning.chambers[wafer.position].depths.has(wafer.shallow)
+  prove pinning.chambers[wafer.position].depths.has(wafer.deep)
+  prove schedule.lock_has_depth(lock, wafer.position, wafer.shallow)
+  prove schedule.lock_has_depth(lock, wafer.position, wafer.deep)
+}

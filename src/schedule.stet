@@ -16,6 +16,9 @@ pub data Schedule { pins: PinCount, keys: List<Key>, locks: List<Lock> }
       every key in lock.intended { key < keys.size }
     }
 
+// Both limits are measured in depths, and a value that's exactly at a limit is allowed.
+pub data Limits { max_step: Depth, min_wafer: Depth }
+
 // The specs below are the brief's own words. Claims compare the code with them, so they must not
 // share anything with it.
 
@@ -37,4 +40,33 @@ pub spec fn Schedule.is_wrong_door(self, lock: Int, key: Int) -> Bool {
     and 0 <= key < @keys.size
     and not @locks[lock].intended.has(key)
     and @lock_opens_for(lock, @keys[key].cuts)
+}
+
+// Whether the key's cuts at this position and the next differ by more than `max_step`.
+pub spec fn Key.is_steep_after(self, position: Int, max_step: Int) -> Bool {
+  0 <= position < @cuts.size - 1
+    and not -max_step <= @cuts[position + 1] - @cuts[position] <= max_step
+}
+
+// Whether two of the lock's intended keys differ somewhere, but by less than `min_wafer`. However
+// the wafers between those two depths are stacked, they're then too thin.
+pub spec fn Schedule.needs_thin_wafer(self, lock: Int, min_wafer: Int) -> Bool {
+  0 <= lock < @locks.size and any position in 0..@pins {
+    any a in @locks[lock].intended {
+      any b in @locks[lock].intended {
+        0 < @keys[b].cuts[position] - @keys[a].cuts[position] < min_wafer
+      }
+    }
+  }
+}
+
+// Whether the schedule is safe to cut.
+pub spec fn Schedule.is_sound(self, limits: Limits) -> Bool {
+  (every lock in 0..@locks.size {
+    every key in 0..@keys.size { not @is_wrong_door(lock, key) }
+  })
+    and (every lock in 0..@locks.size { not @needs_thin_wafer(lock, limits.min_wafer) })
+    and every key in @keys {
+      every position in 0..@pins { not key.is_steep_after(position, limits.max_step) }
+    }
 }
