@@ -1,0 +1,101 @@
+// Reads a single line of a schedule, without regard to the others.
+import unicode
+import ./schedule { Depth, PinCount }
+
+pub type Kind = pins | key | lock
+
+// A line such as `key Master: 13542`. Only `pins` has no name.
+pub data Entry { kind: Kind, name: Text, value: Text }
+
+// Why an entry, or the whole schedule, can't be checked.
+pub type Mistake =
+  | not_utf8
+  | control_character
+  | not_an_entry
+  | no_name(Kind)
+  | comma_in_key_name
+  | bad_pin_count
+  | no_cuts
+  | bad_cut(Text)
+  | wrong_cut_count(found: Size, pins: PinCount)
+  | no_intended_keys
+  | blank_in_key_list
+
+pub fn Mistake.message(self) -> Text {
+  match self {
+    :not_utf8 => "this line isn't UTF-8 text"
+    :control_character => "this line has a control character"
+    :not_an_entry => `expected "pins: COUNT", "key NAME: CUTS" or "lock NAME: KEY, KEY"`
+    :no_name(kind) => "this {kind} has no name"
+    :comma_in_key_name => "a key's name can't have a comma"
+    :bad_pin_count => "the number of pins has to be a whole number, 1 or more"
+    :no_cuts => "this key has no cuts"
+    :bad_cut(cut) => "can't read \"{cut}\" as a depth"
+    :wrong_cut_count(found, pins) => "this key has {found.with_noun("cut", "cuts")}, but the locks have {pins.with_noun("pin", "pins")}"
+    :no_intended_keys => "this lock has no keys"
+    :blank_in_key_list => "a key's name is missing beside a comma"
+  }
+}
+
+// A comment takes a whole line, since names such as "Room #4" are common.
+pub fn is_blank_or_comment(line: Str) -> Bool {
+  text = unicode.trim(line)
+  text.is_empty() or text.starts_with("#")
+}
+
+// This applies to comments too, where a stray line break of another kind could hide an entry.
+// Bytes that weren't UTF-8 have been replaced by U+FFFD.
+pub fn check_characters(line: Str) {
+  for char in line.chars {
+    if char == '\u{fffd}' { fail Mistake.not_utf8 }
+    if char != '\t' and char.is_unsafe_to_print() { fail Mistake.control_character }
+  }
+}
+
+pub fn parse_entry(line: Str) -> Entry {
+  (head, some(value)) = line.cut(':') else fail Mistake.not_an_entry
+  words = unicode.words(head)
+  keyword = words.first() else fail Mistake.not_an_entry
+  kind = Kind.from_name(keyword.lower_ascii()) else fail Mistake.not_an_entry
+  name = words[1..].join(" ")
+  if kind == :pins and not name.is_empty() { fail Mistake.not_an_entry }
+  if kind != :pins and name.is_empty() { fail Mistake.no_name(kind) }
+  if kind == :key and name.has(',') { fail Mistake.comma_in_key_name }
+
+  Entry { kind, name, value: unicode.trim(value) }
+}
+
+pub fn parse_pins(value: Str) -> PinCount {
+  number = value.parse_digits(10) else fail Mistake.bad_pin_count
+  PinCount.of(number) else fail Mistake.bad_pin_count
+}
+
+fn parse_depth(text: Str) -> Depth { text.parse_digits(10) else fail Mistake.bad_cut(text) }
+
+// A bitting is either a run of single digits, as in 13542, or numbers with spaces between them.
+// `pins` is none if the schedule doesn't say, and then the cuts can't be counted.
+pub fn parse_cuts(value: Str, pins: PinCount?) -> List<Depth> {
+  claim if succeeds and pins is some(count) { result.size == count }
+
+  words = unicode.words(value)
+  if words.is_empty() { fail Mistake.no_cuts }
+
+  cuts = if words.size == 1 and pins != 1 {
+    words[0].char_list().map(digit => parse_depth("{digit}"))
+  } else {
+    words.map(word => parse_depth(word))
+  }
+
+  if pins is some(count) and cuts.size != count { fail Mistake.wrong_cut_count(cuts.size, count) }
+  cuts
+}
+
+pub fn parse_key_names(value: Str) -> List<Text> {
+  claim if succeeds { result.size > 0 }
+
+  if value.is_empty() { fail Mistake.no_intended_keys }
+
+  names = value.split(',').map(name => unicode.words(name).join(" "))
+  if names.any(name => name.is_empty()) { fail Mistake.blank_in_key_list }
+  names
+}

@@ -1,0 +1,60 @@
+test "an entry has a kind, a name and a value, however it's spaced" {
+  expect parse_entry("pins: 5") == Entry { kind: :pins, name: "", value: "5" }
+  expect parse_entry(" Key\tGrand   master :135 ")
+    == Entry { kind: :key, name: "Grand master", value: "135" }
+  expect parse_entry("lock Room #4, east: A, B")
+    == Entry { kind: :lock, name: "Room #4, east", value: "A, B" }
+}
+
+test "a line that isn't an entry is refused" {
+  expect parse_entry(
+    each("key A 135", ": 135", "door A: B", "keyA: 1", "pins 5: 5")
+  ) fails :not_an_entry
+  expect parse_entry("key : 135") fails :no_name(:key)
+  expect parse_entry("lock: A") fails :no_name(:lock)
+  expect parse_entry("key A, B: 135") fails :comma_in_key_name
+}
+
+test is_blank_or_comment {
+  ""                => true
+  " \t"             => true
+  "  # lock A: B"   => true
+  "lock Room #4: B" => false
+}
+
+test "damaged text and hidden line breaks are refused, even in a comment" {
+  expect check_characters("key Büro:\t135") succeeds
+  expect check_characters("key B\u{fffd}ro: 135") fails :not_utf8
+  expect check_characters(
+    each("# note\rlock A: B", "# note\u{2028}lock A: B", "key \u{1b}[2J: 1")
+  ) fails :control_character
+}
+
+test "the number of pins is a whole number from 1" {
+  expect parse_pins("1") == 1
+  expect parse_pins(each("", "0", "-5", "5 6", "five", "9223372036854775807")) fails :bad_pin_count
+}
+
+test "cuts are single digits, or numbers with spaces between them" {
+  expect parse_cuts("0135", 4) == [0, 1, 3, 5]
+  expect parse_cuts("0 10\t 3", 3) == [0, 10, 3]
+  expect parse_cuts("12", 1) == [12]
+  expect parse_cuts("12", none) == [1, 2]
+}
+
+test "unreadable or incomplete cuts are refused" {
+  expect parse_cuts("", 3) fails :no_cuts
+  expect parse_cuts("13", 3) fails :wrong_cut_count(2, 3)
+  expect parse_cuts("1355", 3) fails :wrong_cut_count(4, 3)
+  expect parse_cuts("13 5", 3) fails :wrong_cut_count(2, 3)
+  expect parse_cuts("1?5", 3) fails :bad_cut("?")
+  expect parse_cuts("1 -3 5", 3) fails :bad_cut("-3")
+  expect parse_cuts("1 2.5 5", 3) fails :bad_cut("2.5")
+  expect parse_cuts("1 99999999999999999999 5", 3) fails :bad_cut("99999999999999999999")
+}
+
+test "a lock's keys have commas between them, and none may be missing" {
+  expect parse_key_names("Grand  master,A1 , A2") == ["Grand master", "A1", "A2"]
+  expect parse_key_names("") fails :no_intended_keys
+  expect parse_key_names(each("A,", ",A", "A, ,B")) fails :blank_in_key_list
+}
