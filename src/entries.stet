@@ -20,6 +20,10 @@ pub type Mistake =
   | wrong_cut_count(found: Size, pins: PinCount)
   | no_intended_keys
   | blank_in_key_list
+  | unknown_key(Text)
+  | key_listed_twice(Text)
+  | repeated(Kind, first_line: Int)
+  | missing(Kind)
 
 pub fn Mistake.message(self) -> Text {
   match self {
@@ -34,6 +38,11 @@ pub fn Mistake.message(self) -> Text {
     :wrong_cut_count(found, pins) => "this key has {found.with_noun("cut", "cuts")}, but the locks have {pins.with_noun("pin", "pins")}"
     :no_intended_keys => "this lock has no keys"
     :blank_in_key_list => "a key's name is missing beside a comma"
+    :unknown_key(name) => "there's no key named \"{name}\""
+    :key_listed_twice(name) => "this lock lists the key \"{name}\" twice"
+    :repeated(:pins, first_line) => "line {first_line} already gives the number of pins"
+    :repeated(kind, first_line) => "line {first_line} already has a {kind} with this name"
+    :missing(kind) => "the schedule has no \"{kind}\" line"
   }
 }
 

@@ -1,0 +1,64 @@
+// The problems that the text is refused for, as "line: message".
+fn problems_in(text: Str) -> List<Text> {
+  _ = read_schedule(text) catch unreadable {
+    return unreadable.problems.map(problem => "{problem.line else 0}: {problem.mistake.message()}")
+  }
+
+  []
+}
+
+test "entries can come in any order, and names match whatever their case" {
+  text =
+    "\u{feff}# A shop\r\nlock Büro: MASTER, a 1\r\n\r\nkey A  1: 1 10\r\nkey Master: 35\r\npins: 2"
+  expect read_schedule(text) == Schedule {
+    pins: 2,
+    keys: [Key { name: "A 1", cuts: [1, 10] }, Key { name: "Master", cuts: [3, 5] }],
+    locks: [Lock { name: "Büro", intended: Set.of([Size(1), 0]) }],
+  }
+}
+
+test "a key and a lock can share a name" {
+  expect read_schedule("pins: 1\nkey 101: 4\nlock 101: 101") succeeds
+}
+
+test "a schedule needs pins, a key and a lock" {
+  expect problems_in(each("", "# nothing yet\n")) == [
+    `0: the schedule has no "pins" line`,
+    `0: the schedule has no "key" line`,
+    `0: the schedule has no "lock" line`,
+  ]
+  expect problems_in("key A: 12\nlock D: A") == [`0: the schedule has no "pins" line`]
+  expect problems_in("pins: 2\nkey A: 12") == [`0: the schedule has no "lock" line`]
+}
+
+test "one bad line refuses a schedule that's otherwise fine" {
+  good = "pins: 2\nkey A: 12\nlock D: A\n"
+  expect problems_in(good).is_empty()
+  for (line, message) in [
+    ("pins: 2", "line 1 already gives the number of pins"),
+    ("key a: 12", "line 2 already has a key with this name"),
+    ("lock d: A", "line 3 already has a lock with this name"),
+    ("key B: 1", "this key has 1 cut, but the locks have 2 pins"),
+    ("key B: 1x", `can't read "x" as a depth`),
+    ("key B:", "this key has no cuts"),
+    ("key: 12", "this key has no name"),
+    ("key B, C: 12", "a key's name can't have a comma"),
+    ("lock E:", "this lock has no keys"),
+    ("lock E: A,", "a key's name is missing beside a comma"),
+    ("lock E: A, B", `there's no key named "B"`),
+    ("lock E: A, a", `this lock lists the key "a" twice`),
+    ("lock E", `expected "pins: COUNT", "key NAME: CUTS" or "lock NAME: KEY, KEY"`),
+    ("# note\rlock E: B", "this line has a control character"),
+    ("key \u{fffd}: 12", "this line isn't UTF-8 text"),
+  ] {
+    expect problems_in(good + line) == ["4: {message}"]
+  }
+}
+
+test "every bad line is reported in order, and a bad key isn't held against its locks" {
+  expect problems_in("lock D: A, B\nlock E: A\nkey A: 1?\npins: two") == [
+    `1: there's no key named "B"`,
+    `3: can't read "?" as a depth`,
+    "4: the number of pins has to be a whole number, 1 or more",
+  ]
+}
