@@ -31,6 +31,14 @@ fn with_tool(scene: fn()) {
 test "a sound schedule passes, from a file or from standard input" with scenarios {
   with_tool(() => {
     report = """
+      lock "Office"
+        depths        [1 3] 3 5
+        combinations  2: 2 intended, 0 wrong, 0 unlisted
+
+      lock "Store"
+        depths        1 [3 5] 5
+        combinations  2: 2 intended, 0 wrong, 0 unlisted
+
       PASS: 0 wrong doors, 0 steep cuts and 0 thin wafers in 3 keys and 2 locks
 
       """
@@ -42,6 +50,14 @@ test "a sound schedule passes, from a file or from standard input" with scenario
 test "each finding is named, and the schedule fails" with scenarios {
   with_tool(() => {
     report = """
+      lock "Front door"
+        depths        [1 3] [3 5] 5
+        combinations  4: 1 intended, 3 wrong, 0 unlisted
+
+      lock "Store"
+        depths        [1 2 3] [3 5 10] 5
+        combinations  9: 3 intended, 2 wrong, 4 unlisted
+
       WRONG DOOR  key "Master" (135) opens "Front door"
       WRONG DOOR  key "C" (355) opens "Front door"
       WRONG DOOR  key "Lost" (335) opens "Front door"

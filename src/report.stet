@@ -1,10 +1,13 @@
 // Writes the report. The findings and the verdict come last, where a terminal leaves them in view.
 import io
-import ./audit { Audit }
+import ./audit { Audit, LockAudit }
+import ./combinations { Tally }
+import ./pinning { Chamber }
 import ./schedule { Depth, Limits, Schedule }
 
 // A report can be far larger than its schedule, so it's passed to `add` a line at a time.
 pub fn write(schedule: Schedule, limits: Limits, audit: Audit, add: fn([u8]) fails io.Error) {
+  for lock, lock_audit in audit.locks { write_lock(schedule, lock, lock_audit, add) }
   write_wrong_doors(schedule, audit, add)
   write_steep_cuts(schedule, limits, audit, add)
   write_thin_wafers(schedule, limits, audit, add)
@@ -20,6 +23,23 @@ fn bitting(cuts: [Depth]) -> Text {
 fn key_label(schedule: Schedule, index: Size) -> Text {
   key = schedule.keys[index]
   "key \"{key.name}\" ({bitting(key.cuts)})"
+}
+
+fn chamber_label(chamber: Chamber) -> Text {
+  depths = chamber.depths.map(depth => "{depth}").join(" ")
+  if chamber.depths.size == 1 { depths } else { "[{depths}]" }
+}
+
+fn write_lock(schedule: Schedule, lock: Size, audit: LockAudit, add: fn([u8]) fails io.Error) {
+  listed = combinations.find_listed(schedule, lock, audit)
+  tally = Tally.of(audit.pinning, listed)
+  add("lock \"{schedule.locks[lock].name}\"\n")
+  add("  depths        {audit.pinning.chambers.map(chamber_label).join(" ")}\n")
+  add(
+    "  combinations  {tally.total.decimal().with_commas()}: {tally.intended.with_commas()} intended,"
+  )
+  add(" {tally.wrong.with_commas()} wrong, {tally.unlisted.decimal().with_commas()} unlisted\n")
+  add("\n")
 }
 
 fn write_wrong_doors(schedule: Schedule, audit: Audit, add: fn([u8]) fails io.Error) {
