@@ -14,6 +14,7 @@ data Options {
   file: cli.FileOrDash,
   max_step: Depth,   // the most that a key's neighboring cuts may differ by
   min_wafer: Depth,  // the thinnest master wafer allowed, in depths
+  list: Bool,        // list every combination that each lock accepts
 }
 
 Options is cli.Cli { file as "FILE" }
@@ -36,7 +37,7 @@ fn print_problems(problems: [reader.Problem]) {
   print_error("FAIL: the schedule is unreadable or incomplete, so nothing was checked")
 }
 
-fn check(text: Str, limits: Limits) -> Outcome {
+fn check(text: Str, limits: Limits, lists_combinations: Bool) -> Outcome {
   claim if result == :passed {
     any reader.read_schedule(given) returned parsed { given == text and parsed.is_sound(limits) }
   }
@@ -53,7 +54,7 @@ fn check(text: Str, limits: Limits) -> Outcome {
   }
 
   audit = Audit.of(schedule, limits)
-  io.with_stdout(add => report.write(schedule, limits, audit, add)) catch e {
+  io.with_stdout(add => report.write(schedule, limits, audit, lists_combinations, add)) catch e {
     print_error("the report is incomplete: {e}")
     return :report_lost
   }
@@ -69,5 +70,5 @@ fn main() -> u8 {
   }
 
   limits = Limits { max_step: options.max_step, min_wafer: options.min_wafer }
-  check(input.utf8_lossy(), limits).exit_code
+  check(input.utf8_lossy(), limits, options.list).exit_code
 }

@@ -76,6 +76,25 @@ test "each finding is named, and the schedule fails" with scenarios {
   })
 }
 
+test "--list shows every combination, and the keys that are cut to it" with scenarios {
+  with_tool(() => {
+    input = "pins: 2\nkey A: 11\nkey B: 33\nkey C: 31\nkey Twin: 33\nlock Office: A, B"
+    start = """
+      lock "Office"
+        depths        [1 3] [1 3]
+        combinations  4: 1 intended, 2 wrong, 1 unlisted
+          11  intended "A"
+          13  unlisted
+          31  WRONG "C"
+          33  intended "B", WRONG "Twin"
+
+      WRONG DOOR
+      """
+    outcome = run_command("- --list {limits}", input: input)
+    expect outcome.exit_code == 1 and outcome.stdout.starts_with(start)
+  })
+}
+
 test "the limits are the user's" with scenarios {
   with_tool(() => {
     expect run_command("sound --max-step 3 --min-wafer 2").exit_code == 1

@@ -1,13 +1,23 @@
 // Writes the report. The findings and the verdict come last, where a terminal leaves them in view.
 import io
 import ./audit { Audit, LockAudit }
-import ./combinations { Tally }
+import ./combinations { Holders, Tally }
+import ./odometer
 import ./pinning { Chamber }
 import ./schedule { Depth, Limits, Schedule }
 
 // A report can be far larger than its schedule, so it's passed to `add` a line at a time.
-pub fn write(schedule: Schedule, limits: Limits, audit: Audit, add: fn([u8]) fails io.Error) {
-  for lock, lock_audit in audit.locks { write_lock(schedule, lock, lock_audit, add) }
+pub fn write(
+  schedule: Schedule,
+  limits: Limits,
+  audit: Audit,
+  lists_combinations: Bool,
+  add: fn([u8]) fails io.Error,
+) {
+  for lock, lock_audit in audit.locks {
+    write_lock(schedule, lock, lock_audit, lists_combinations, add)
+  }
+
   write_wrong_doors(schedule, audit, add)
   write_steep_cuts(schedule, limits, audit, add)
   write_thin_wafers(schedule, limits, audit, add)
@@ -30,7 +40,19 @@ fn chamber_label(chamber: Chamber) -> Text {
   if chamber.depths.size == 1 { depths } else { "[{depths}]" }
 }
 
-fn write_lock(schedule: Schedule, lock: Size, audit: LockAudit, add: fn([u8]) fails io.Error) {
+fn holders_label(schedule: Schedule, holders: Holders) -> Text {
+  intended = holders.intended.map(key => "intended \"{schedule.keys[key].name}\"")
+  wrong = holders.wrong.map(key => "WRONG \"{schedule.keys[key].name}\"")
+  (intended + wrong).join(", ")
+}
+
+fn write_lock(
+  schedule: Schedule,
+  lock: Size,
+  audit: LockAudit,
+  lists_combinations: Bool,
+  add: fn([u8]) fails io.Error,
+) {
   listed = combinations.find_listed(schedule, lock, audit)
   tally = Tally.of(audit.pinning, listed)
   add("lock \"{schedule.locks[lock].name}\"\n")
@@ -39,6 +61,18 @@ fn write_lock(schedule: Schedule, lock: Size, audit: LockAudit, add: fn([u8]) fa
     "  combinations  {tally.total.decimal().with_commas()}: {tally.intended.with_commas()} intended,"
   )
   add(" {tally.wrong.with_commas()} wrong, {tally.unlisted.decimal().with_commas()} unlisted\n")
+  if lists_combinations {
+    odometer.each_combination(audit.pinning, cuts => {
+      label = if listed.get(cuts) is some(holders) {
+        holders_label(schedule, holders)
+      } else {
+        "unlisted"
+      }
+
+      add("    {bitting(cuts)}  {label}\n")
+    })
+  }
+
   add("\n")
 }
 
