@@ -1,5 +1,6 @@
 // These tests run the real main on a simulated machine.
 import server/scenarios { CommandResult, run_command, start_command }
+import ./model { Building }
 
 const sound = """
   pins: 3
@@ -138,5 +139,31 @@ test "a reader that goes away ends the tool with 141" with scenarios {
     process = start_command("sound {limits}")
     process.close_output()
     expect process.wait_for_exit(1m) == 141
+  })
+}
+
+test "the whole report matches a model that tries every bitting" (building: Building)
+    with scenarios {
+  options = "- --list --max-step {building.max_step} --min-wafer {building.min_wafer}"
+  exit_code = if building.passes() { 0 } else { 1 }
+  with_tool(() => {
+    expect run_command(options, input: building.schedule())
+      == CommandResult { exit_code, stdout: building.report() }
+  })
+}
+
+test "a sound schedule is refused if any one of its entries is cut short" with scenarios {
+  with_tool(() => {
+    lines = sound.lines()
+    for index, line in lines {
+      for size in 1..line.size {
+        // This is a complete entry, for a lock with one key fewer.
+        if line[..size].ends_with(": Master") { continue }
+
+        input = lines[..index].join("\n") + "\n{line[..size]}\n" + lines[index + 1..].join("\n")
+        outcome = run_command("- {limits}", input: input)
+        expect outcome.exit_code == 2 and outcome.stdout == ""
+      }
+    }
   })
 }
