@@ -13,3 +13,16 @@
 4. A lock is flagged wherever it would need a wafer thinner than my minimum, and nowhere else.
 5. A schedule with an unreadable or incomplete entry never passes.
 6. A readable schedule passes exactly when it has no wrong door, no step that's too large and no wafer that's too thin.
+
+## Other rules
+- Names match whatever their case and spacing, so `Grand Master` and `grand  master` are one key. A key and a lock can share a name.
+- No name can have a colon, and a key's name can't have a comma.
+- Two keys or two locks with one name, a second `pins` line, and a key that's listed twice for one lock are all refused.
+- A schedule with no key or no lock is incomplete, and so is a lock with no keys.
+- A schedule has to be UTF-8, with no control characters but tabs, even in its comments.
+- Two keys may have the same cuts. They count as one combination, and each opens the other's doors.
+- A depth is a whole number from 0. In a one-pin schedule, `12` is a single cut.
+- Pins are numbered from 1, in the order that the cuts are written.
+- A wafer's thickness is the difference between two neighboring depths that a lock accepts at one pin.
+- Only listed keys are held to the allowed step. An unlisted combination is counted even if it's too steep to cut.
+- Each bad line is reported once, for the first mistake that's found in it.
