@@ -83,13 +83,21 @@ pub fn Audit.of(schedule: Schedule, limits: Limits) -> Audit {
 
   claim result.passes() == schedule.is_sound(limits)
 
-  Audit {
-    keys: schedule.keys.map(key => audit_key(key, limits.max_step)),
-    locks: List.filled_by(
-      schedule.locks.size,
-      lock => audit_lock(schedule, lock, limits.min_wafer),
-    ),
+  keys = schedule.keys.map(key => audit_key(key, limits.max_step))
+  locks = List.filled_by(schedule.locks.size, lock => audit_lock(schedule, lock, limits.min_wafer))
+
+  // Any finding is a real fault, as the first one in its list shows.
+  prove every key, found in keys {
+    if found.steep_after.size > 0 {
+      schedule.keys[key].is_steep_after(found.steep_after[0], limits.max_step)
+    }
   }
+
+  prove every lock, found in locks {
+    if found.wrong_keys.size > 0 { schedule.is_wrong_door(lock, found.wrong_keys[0]) }
+  }
+
+  Audit { keys, locks }
 }
 
 pub fn Audit.passes(self) -> Bool {
