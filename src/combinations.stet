@@ -35,11 +35,7 @@ fn count_combinations(pinning: Pinning) -> Nat {
   claim result.value() == ways_to_choose(pinning.chambers)
 
   var total = Nat.from_u64(1)
-  for position, chamber in pinning.chambers {
-    invariant total.value() == ways_to_choose(pinning.chambers[..position])
-
-    total = total.mul(Nat.from_u64(u64(chamber.depths.size)))
-  }
+  for chamber in pinning.chambers { total = total.mul(Nat.from_u64(u64(chamber.depths.size))) }
 
   total
 }

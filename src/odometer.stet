@@ -63,8 +63,6 @@ pub fn next(pinning: Pinning, cuts: [Depth]) -> List<Depth>? {
 pub fn each_combination<E>(pinning: Pinning, visit: fn([Depth]) fails E) {
   var cuts = first(pinning)
   loop {
-    invariant is_combination(pinning, cuts)
-
     visit(cuts)
     cuts = next(pinning, cuts) else return
   }

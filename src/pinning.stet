@@ -79,13 +79,7 @@ pub fn Pinning.wafers(self) -> List<Wafer> {
   claim every wafer: Wafer { result.has(wafer) == @holds(wafer) }
 
   var wafers = List<Wafer>()
-  for position, chamber in @chambers {
-    invariant every wafer: Wafer {
-      wafers.has(wafer) == (wafer.position < position and @holds(wafer))
-    }
-
-    wafers.append(chamber.wafers(position))
-  }
+  for position, chamber in @chambers { wafers.append(chamber.wafers(position)) }
 
   wafers
 }
@@ -98,12 +92,8 @@ proof fn wafer_fits_between(pinning: Pinning, position: Size, shallow: Depth, de
   claim any wafer: Wafer { pinning.holds(wafer) and wafer.thickness() <= deep - shallow }
 
   depths = pinning.chambers[position].depths
-  prove every j in 0..depths.size {
-    every i in 0..j { depths[i] < depths[j] }
-  }
 
   if depths.find(shallow) is some(at) {
-    prove at + 1 < depths.size and depths[at + 1] <= deep
     prove pinning.holds(Wafer { position, shallow, deep: depths[at + 1] })
   }
 }
@@ -151,8 +141,6 @@ pub proof fn thin_wafer_needs_close_keys(
   claim schedule.needs_thin_wafer(lock, min_wafer)
 
   prove wafer.shallow < wafer.deep
-  prove pinning.chambers[wafer.position].depths.has(wafer.shallow)
-  prove pinning.chambers[wafer.position].depths.has(wafer.deep)
   prove schedule.lock_has_depth(lock, wafer.position, wafer.shallow)
   prove schedule.lock_has_depth(lock, wafer.position, wafer.deep)
 }

@@ -20,11 +20,6 @@ fn read_lines(text_lines: [Str], edit problems: List<Problem>) -> List<Line> {
 
   var lines = List<Line>(), first_lines = Map<(Kind, Text), Int>()
   for index, line in text_lines {
-    invariant problems.size >= old problems.size
-    invariant if problems.size == old problems.size {
-      lines.size == count_entries(text_lines[..index])
-    }
-
     number = index + 1
     entry = read_entry(line) catch mistake {
       problems.push(Problem { line: number, mistake })
