@@ -16,6 +16,7 @@
 
 ## Other rules
 - Names match whatever their case and spacing, so `Grand Master` and `grand  master` are one key. A key and a lock can share a name.
+- A name needs a character that can be seen. One that has only zero-width spaces, blank fillers or bare accents counts as missing.
 - No name can have a colon, and a key's name can't have a comma.
 - Two keys or two locks with one name, a second `pins` line, and a key that's listed twice for one lock are all refused.
 - A schedule with no key or no lock is incomplete, and so is a lock with no keys.

@@ -1,5 +1,6 @@
 // Reads a single line of a schedule, without regard to the others.
 import unicode
+import ./names
 import ./schedule { Depth, PinCount }
 
 pub type Kind = pins | key | lock
@@ -68,7 +69,7 @@ pub fn parse_entry(line: Str) -> Entry {
   kind = Kind.from_name(keyword.lower_ascii()) else fail Mistake.not_an_entry
   name = words[1..].join(" ")
   if kind == :pins and not name.is_empty() { fail Mistake.not_an_entry }
-  if kind != :pins and name.is_empty() { fail Mistake.no_name(kind) }
+  if kind != :pins and names.is_blank(name) { fail Mistake.no_name(kind) }
   if kind == :key and name.has(',') { fail Mistake.comma_in_key_name }
 
   Entry { kind, name, value: unicode.trim(value) }
@@ -104,7 +105,7 @@ pub fn parse_key_names(value: Str) -> List<Text> {
 
   if value.is_empty() { fail Mistake.no_intended_keys }
 
-  names = value.split(',').map(name => unicode.words(name).join(" "))
-  if names.any(name => name.is_empty()) { fail Mistake.blank_in_key_list }
-  names
+  key_names = value.split(',').map(name => unicode.words(name).join(" "))
+  if key_names.any(names.is_blank) { fail Mistake.blank_in_key_list }
+  key_names
 }

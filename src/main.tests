@@ -134,6 +134,16 @@ test "an unreadable schedule gets its problems and no report" with scenarios {
   })
 }
 
+test "a key or a lock whose name can't be seen is incomplete" with scenarios {
+  with_tool(() => {
+    for kind, value in Map.of_pairs([("key", "111"), ("lock", "Master")]) {
+      outcome = run_command("- {limits}", input: "{sound}\n{kind} \u{200b}: {value}")
+      expect outcome.exit_code == 2 and outcome.stdout == ""
+      expect outcome.stderr.starts_with("keycheck: line 7: this {kind} has no name\n")
+    }
+  })
+}
+
 test "a reader that goes away ends the tool with 141" with scenarios {
   with_tool(() => {
     process = start_command("sound {limits}")
