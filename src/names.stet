@@ -1,4 +1,4 @@
-// What counts as a name for a key or a lock.
+// What counts as a name for a key or a lock, and when two names are the same.
 import unicode
 
 // Unicode classes these two as symbols, but they're drawn as blanks.
@@ -7,6 +7,8 @@ const blank_notehead = '\u{1d159}'
 
 // Whether the character leaves no mark on a screen, though it isn't a space.
 fn is_invisible(char: Char) -> Bool {
+  if Int(char) < 0x80 { return false }  // This saves looking up most characters.
+
   unicode.is_default_ignorable(char)
     or unicode.category(char) == :format
     or char == blank_braille
@@ -17,4 +19,16 @@ fn is_invisible(char: Char) -> Bool {
 // letter.
 pub fn is_blank(name: Str) -> Bool {
   name.chars.all(char => char.is_space() or is_invisible(char) or unicode.char_width(char) == 0)
+}
+
+// Two names are the same if their identities are equal. Names that differ only in what can't be
+// seen have to be, or the report couldn't tell their keys or doors apart.
+pub fn identity(name: Str) -> Text {
+  // This is only for speed, since a large schedule may name keys a million times.
+  if name.is_ascii() and name.bytes.all(byte => byte >= ' ') and not name.contains("  ") {
+    return unicode.name_key(name)
+  }
+
+  seen = Text.from_chars(name.char_list().filter(char => not is_invisible(char)))
+  unicode.name_key(unicode.words(seen).join(" "))
 }

@@ -1,6 +1,6 @@
 // Reads a whole schedule, or says what's wrong with each line that it can't use.
-import unicode
 import ./entries { Entry, Kind, Mistake }
+import ./names
 import ./schedule { Key, Lock, PinCount, Schedule }
 
 // `line` is none if the mistake is that something is missing.
@@ -27,7 +27,7 @@ fn read_lines(text_lines: [Str], edit problems: List<Problem>) -> List<Line> {
     }
 
     if entry is some(found) {
-      first_line = first_lines.get_or_insert((found.kind, unicode.name_key(found.name)), number)
+      first_line = first_lines.get_or_insert((found.kind, names.identity(found.name)), number)
       if first_line == number {
         lines.push(Line { number, entry: found })
       } else {
@@ -69,7 +69,7 @@ fn parse_each<T>(
 fn parse_lock(entry: Entry, key_indexes: Map<Text, Size>) -> Lock {
   var intended = Set<Size>()
   for name in entries.parse_key_names(entry.value) {
-    key = key_indexes.get(unicode.name_key(name)) else fail Mistake.unknown_key(name)
+    key = key_indexes.get(names.identity(name)) else fail Mistake.unknown_key(name)
 
     // The repeat is probably a slip for some other key, which would then be left out.
     if not intended.add(key) { fail Mistake.key_listed_twice(name) }
@@ -81,7 +81,7 @@ fn parse_lock(entry: Entry, key_indexes: Map<Text, Size>) -> Lock {
 // This includes the keys whose cuts are unreadable, so that their locks aren't blamed as well.
 fn index_by_name(key_lines: [Line]) -> Map<Text, Size> {
   var indexes = Map<Text, Size>()
-  for index, line in key_lines { indexes[unicode.name_key(line.entry.name)] = index }
+  for index, line in key_lines { indexes[names.identity(line.entry.name)] = index }
   indexes
 }
 

@@ -38,6 +38,9 @@ test "one bad line refuses a schedule that's otherwise fine" {
     ("pins: 2", "line 1 already gives the number of pins"),
     ("key a: 12", "line 2 already has a key with this name"),
     ("lock d: A", "line 3 already has a lock with this name"),
+    ("key A\u{200b}: 34", "line 2 already has a key with this name"),
+    ("lock \u{2060}D: A", "line 3 already has a lock with this name"),
+    ("lock E: A, A\u{200b}", "this lock lists the key \"A\u{200b}\" twice"),
     ("key B: 1", "this key has 1 cut, but the locks have 2 pins"),
     ("key B: 1x", `can't read "x" as a depth`),
     ("key B:", "this key has no cuts"),
