@@ -1,6 +1,8 @@
 // These tests run the real main on a simulated machine.
+import random
 import server/scenarios { CommandResult, run_command, start_command }
 import ./model { Building }
+import ./untidy
 
 const sound = """
   pins: 3
@@ -152,13 +154,23 @@ test "a reader that goes away ends the tool with 141" with scenarios {
   })
 }
 
-test "the whole report matches a model that tries every bitting" (building: Building)
-    with scenarios {
-  options = "- --list --max-step {building.max_step} --min-wafer {building.min_wafer}"
+fn options_for(building: Building) -> Text {
+  "- --max-step {building.max_step} --min-wafer {building.min_wafer}"
+}
+
+test "the whole report matches a model, however the schedule is typed" (
+  building: Building,
+  seed: u64,
+) with scenarios {
+  set_time_limit(120s)
+  var rng = random.new(seed)
+  input = untidy.file(untidy.lines(building, edit rng), edit rng)
   exit_code = if building.passes() { 0 } else { 1 }
   with_tool(() => {
-    expect run_command(options, input: building.schedule())
-      == CommandResult { exit_code, stdout: building.report() }
+    expect run_command(options_for(building), input: input)
+      == CommandResult { exit_code, stdout: building.report(has_list: false) }
+    expect run_command("{options_for(building)} --list", input: input)
+      == CommandResult { exit_code, stdout: building.report(has_list: true) }
   })
 }
 

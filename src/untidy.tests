@@ -1,0 +1,74 @@
+// Writes a model's building as a schedule, in the many ways that a person might type it.
+import random { Rng }
+import ./model { Building }
+
+fn pick(edit rng: Rng, choices: [Str]) -> Text { choices[rng.below(choices.size)] }
+fn gap(edit rng: Rng) -> Text { pick(edit rng, [" ", " ", "  ", "\t", "\u{a0}"]) }
+fn padding(edit rng: Rng) -> Text { pick(edit rng, ["", "", " ", " \t", "\u{3000}"]) }
+
+fn respaced(edit rng: Rng, text: Str) -> Text {
+  padding(edit rng) + text.replace(" ", gap(edit rng)) + padding(edit rng)
+}
+
+// Another way to type the same name.
+fn respelled(edit rng: Rng, name: Str) -> Text {
+  spellings: List<Text> = [
+    name,
+    name.lower_ascii(),
+    name.upper_ascii().replace("ü", "Ü"),
+    name.replace("ü", "u\u{308}"),
+    "{name}\u{200b}",
+  ]
+  spelling = spellings[rng.below(spellings.size)]
+  respaced(edit rng, spelling)
+}
+
+fn entry(edit rng: Rng, keyword: Str, name: Str, value: Str) -> Text {
+  word = pick(edit rng, [keyword, keyword, keyword.upper_ascii()])
+  respaced(edit rng, "{word} {name}") + ":" + padding(edit rng) + value + padding(edit rng)
+}
+
+fn bitting(edit rng: Rng, cuts: [Int]) -> Text {
+  if cuts.all(cut => cut <= 9) and rng.below(2) == 0 { return cuts.map(cut => "{cut}").join("") }
+
+  cuts.map(cut => pick(edit rng, ["", "", "", "0"]) + "{cut}").join(gap(edit rng))
+}
+
+// The keys stay in the building's order, and so do the locks, since the report follows those.
+pub fn lines(building: Building, edit rng: Rng) -> List<Text> {
+  pins = [entry(edit rng, "pins", "", "{building.pins}")]
+  var keys = List<Text>(), locks = List<Text>()
+  for key in 0..building.keys.size {
+    cuts = bitting(edit rng, building.cuts(key))
+    keys.push(entry(edit rng, "key", building.key_name(key), cuts))
+  }
+
+  for lock in 0..building.locks.size {
+    listed = building.intended(lock).map(key => respelled(edit rng, building.key_name(key)))
+    locks.push(entry(edit rng, "lock", building.lock_name(lock), listed.join(",")))
+  }
+
+  var piles: List<List<Text>> = [pins, keys, locks]
+  var mixed = List<Text>()
+  while not piles.is_empty() {
+    if rng.below(4) == 0 {
+      mixed.push(pick(edit rng, ["", " \t", "#", " # key Ghost: 1"]))
+    }
+
+    pile = rng.below(piles.size)
+    mixed.push(piles[pile].remove(0))
+    piles.retain(rest => not rest.is_empty())
+  }
+
+  mixed
+}
+
+pub fn file(typed: [Text], edit rng: Rng) -> Text {
+  var text = pick(edit rng, ["", "", "\u{feff}"])
+  for index, line in typed {
+    text.add(line)
+    if index < typed.size - 1 or rng.below(2) == 0 { text.add(pick(edit rng, ["\n", "\r\n"])) }
+  }
+
+  text
+}
