@@ -2,7 +2,7 @@
 import random
 import server/scenarios { CommandResult, run_command, start_command }
 import ./model { Building }
-import ./untidy
+import ./untidy { Slip }
 
 const sound = """
   pins: 3
@@ -171,6 +171,32 @@ test "the whole report matches a model, however the schedule is typed" (
       == CommandResult { exit_code, stdout: building.report(has_list: false) }
     expect run_command("{options_for(building)} --list", input: input)
       == CommandResult { exit_code, stdout: building.report(has_list: true) }
+  })
+}
+
+fn expect_refusal(building: Building, input: Str, line_number: Int) {
+  outcome = run_command(options_for(building), input: input)
+  expect outcome.exit_code == 2 and outcome.stdout == ""
+  expect outcome.stderr.count("keycheck: line {line_number}: ") == 1
+}
+
+test "any schedule is refused for one slip in an entry, or a repeat of it" (
+  building: Building,
+  seed: u64,
+) with scenarios {
+  set_time_limit(120s)
+  var rng = random.new(seed)
+  lines = untidy.lines(building, edit rng)
+  var at = rng.below(lines.size)
+  while not untidy.is_entry(lines[at]) { at += 1 }  // The last line is always one.
+
+  with_tool(() => {
+    for slip in Slip.all {
+      spoiled = lines[..at] + [slip.applied_to(lines[at])] + lines[at + 1..]
+      expect_refusal(building, untidy.file(spoiled, edit rng), at + 1)
+    }
+
+    expect_refusal(building, untidy.file(lines + [lines[at]], edit rng), lines.size + 1)
   })
 }
 

@@ -1,5 +1,6 @@
 // Writes a model's building as a schedule, in the many ways that a person might type it.
 import random { Rng }
+import unicode
 import ./model { Building }
 
 fn pick(edit rng: Rng, choices: [Str]) -> Text { choices[rng.below(choices.size)] }
@@ -72,3 +73,32 @@ pub fn file(typed: [Text], edit rng: Rng) -> Text {
 
   text
 }
+
+// Each of these makes any entry unreadable or incomplete.
+pub type Slip =
+  | misspelled_keyword
+  | invisible_name
+  | no_colon
+  | no_value
+  | invisible_value
+  | stray_word
+  | stray_comma
+  | stray_return
+  | lost_character
+
+pub fn Slip.applied_to(self, line: Str) -> Text {
+  (head, some(value)) = line.cut(':') else panic("an entry has a colon")
+  match self {
+    :misspelled_keyword => "x{line}"
+    :invisible_name => "{unicode.words(head)[0]} \u{200b}:{value}"
+    :no_colon => "{head} {value}"
+    :no_value => "{head}:"
+    :invisible_value => "{head}: \u{200b}"
+    :stray_word => "{line} x"
+    :stray_comma => "{line},"
+    :stray_return => "{head}:\r{value}"
+    :lost_character => "{head}\u{fffd}:{value}"
+  }
+}
+
+pub fn is_entry(line: Str) -> Bool { line.has(':') and not line.starts_with(" #") }
