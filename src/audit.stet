@@ -8,8 +8,19 @@ pub data KeyAudit { steep_after: List<Size> }
 // `wrong_keys` has the keys that open the lock but aren't meant to, in the schedule's order.
 pub data LockAudit { pinning: Pinning, wrong_keys: List<Size>, thin_wafers: List<Wafer> }
 
+// Whether these are the depths and the wrong keys of this very lock.
+pub spec fn LockAudit.is_for(self, schedule: Schedule, lock: Int) -> Bool {
+  0 <= lock < schedule.locks.size
+    and @pinning.is_for(schedule, lock)
+    and every key: Size { @wrong_keys.has(key) == schedule.is_wrong_door(lock, key) }
+}
+
 // Each list is in the same order as the schedule's.
 pub data Audit { keys: List<KeyAudit>, locks: List<LockAudit> }
+
+pub spec fn Audit.is_for(self, schedule: Schedule) -> Bool {
+  every lock in 0..@locks.size { @locks[lock].is_for(schedule, lock) }
+}
 
 fn audit_key(key: Key, max_step: Depth) -> KeyAudit {
   claim every position: Size {
@@ -81,6 +92,7 @@ pub fn Audit.of(schedule: Schedule, limits: Limits) -> Audit {
     result.locks[lock] == audit_lock(schedule, lock, limits.min_wafer)
   }
 
+  claim result.is_for(schedule)
   claim result.passes() == schedule.is_sound(limits)
 
   keys = schedule.keys.map(key => audit_key(key, limits.max_step))

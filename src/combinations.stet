@@ -10,14 +10,66 @@ pub data Holders { intended: List<Size> = [], wrong: List<Size> = [] }
 // A combination counts as wrong if any wrong key is cut to it, even if an intended key is too.
 pub data Tally { total: Nat, intended: Size, wrong: Size, unlisted: Nat }
 
+// Whether these are just the keys that are cut to `cuts`, each on the right side.
+pub spec fn Holders.is_for(self, schedule: Schedule, lock: Int, cuts: [Depth]) -> Bool {
+  (every key: Size {
+    @intended.has(key) == (schedule.is_intended(lock, key) and schedule.keys[key].cuts == cuts)
+  })
+    and every key: Size {
+      @wrong.has(key) == (schedule.is_wrong_door(lock, key) and schedule.keys[key].cuts == cuts)
+    }
+}
+
 // Returns those of the lock's combinations that a listed key is cut to.
 pub fn find_listed(schedule: Schedule, lock: Size, audit: LockAudit) -> Map<List<Depth>, Holders> {
+  proved require audit.is_for(schedule, lock)
+  claim every cuts: List<Depth> {
+    result.has(cuts) == (schedule.lock_opens_for(lock, cuts) and schedule.has_key_cut_to(cuts))
+  }
+
+  claim every cuts, holders in result { holders.is_for(schedule, lock, cuts) }
+
   var listed = Map<List<Depth>, Holders>()
-  for key in schedule.locks[lock].intended {
+  intended = schedule.locks[lock].intended.keys()
+  for at, key in intended {
+    invariant every cuts, holders in listed {
+      holders.wrong.is_empty() and every other: Size {
+        holders.intended.has(other)
+          == (intended[..at].has(other) and schedule.keys[other].cuts == cuts)
+      }
+    }
+
+    invariant every cuts, _ in listed {
+      schedule.lock_opens_for(lock, cuts) and schedule.has_key_cut_to(cuts)
+    }
+
+    invariant every other in intended[..at] { listed.has(schedule.keys[other].cuts) }
+
     listed.get_or_insert(schedule.keys[key].cuts, Holders {}).intended.push(key)
   }
 
-  for key in audit.wrong_keys {
+  for at, key in audit.wrong_keys {
+    invariant every cuts, holders in listed {
+      every other: Size {
+        holders.intended.has(other)
+          == (schedule.is_intended(lock, other) and schedule.keys[other].cuts == cuts)
+      }
+    }
+
+    invariant every cuts, holders in listed {
+      every other: Size {
+        holders.wrong.has(other)
+          == (audit.wrong_keys[..at].has(other) and schedule.keys[other].cuts == cuts)
+      }
+    }
+
+    invariant every cuts, _ in listed {
+      schedule.lock_opens_for(lock, cuts) and schedule.has_key_cut_to(cuts)
+    }
+
+    invariant every other in schedule.locks[lock].intended { listed.has(schedule.keys[other].cuts) }
+    invariant every other in audit.wrong_keys[..at] { listed.has(schedule.keys[other].cuts) }
+
     listed.get_or_insert(schedule.keys[key].cuts, Holders {}).wrong.push(key)
   }
 

@@ -14,6 +14,8 @@ pub fn write(
   lists_combinations: Bool,
   add: fn([u8]) fails io.Error,
 ) {
+  proved require audit.is_for(schedule)
+
   for lock, lock_audit in audit.locks {
     write_lock(schedule, lock, lock_audit, lists_combinations, add)
   }
@@ -53,6 +55,8 @@ fn write_lock(
   lists_combinations: Bool,
   add: fn([u8]) fails io.Error,
 ) {
+  proved require audit.is_for(schedule, lock)
+
   listed = combinations.find_listed(schedule, lock, audit)
   tally = Tally.of(audit.pinning, listed)
   add("lock \"{schedule.locks[lock].name}\"\n")

@@ -35,6 +35,14 @@ pub spec fn Schedule.lock_opens_for(self, lock: Int, cuts: [Depth]) -> Bool {
     and every position in 0..@pins { @lock_has_depth(lock, position, cuts[position]) }
 }
 
+pub spec fn Schedule.has_key_cut_to(self, cuts: [Depth]) -> Bool {
+  any key in 0..@keys.size { @keys[key].cuts == cuts }
+}
+
+pub spec fn Schedule.is_intended(self, lock: Int, key: Int) -> Bool {
+  0 <= lock < @locks.size and 0 <= key < @keys.size and @locks[lock].intended.has(key)
+}
+
 pub spec fn Schedule.is_wrong_door(self, lock: Int, key: Int) -> Bool {
   0 <= lock < @locks.size
     and 0 <= key < @keys.size
