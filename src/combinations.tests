@@ -6,7 +6,7 @@ import ./schedule { Limits }
 fn tally_of(text: Str) -> Text {
   schedule = reader.read_schedule(text)
   audit = Audit.of(schedule, Limits { max_step: 9, min_wafer: 1 }).locks[0]
-  tally = Tally.of(audit.pinning, find_listed(schedule, 0, audit))
+  tally = Account.of(schedule, 0, audit).tally
   "{tally.total} = {tally.intended} + {tally.wrong} + {tally.unlisted}"
 }
 

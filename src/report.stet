@@ -1,7 +1,7 @@
 // Writes the report. The findings and the verdict come last, where a terminal leaves them in view.
 import io
 import ./audit { Audit, LockAudit }
-import ./combinations { Holders, Tally }
+import ./combinations { Account, Holders }
 import ./odometer
 import ./pinning { Chamber }
 import ./schedule { Depth, Limits, Schedule }
@@ -57,8 +57,7 @@ fn write_lock(
 ) {
   proved require audit.is_for(schedule, lock)
 
-  listed = combinations.find_listed(schedule, lock, audit)
-  tally = Tally.of(audit.pinning, listed)
+  Account { listed, tally } = Account.of(schedule, lock, audit)
   add("lock \"{schedule.locks[lock].name}\"\n")
   add("  depths        {audit.pinning.chambers.map(chamber_label).join(" ")}\n")
   add(

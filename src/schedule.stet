@@ -50,6 +50,24 @@ pub spec fn Schedule.is_wrong_door(self, lock: Int, key: Int) -> Bool {
     and @lock_opens_for(lock, @keys[key].cuts)
 }
 
+// The next three are the kinds of combination. It's wrong if any listed key that's cut to it opens
+// the lock without being meant to.
+pub spec fn Schedule.is_wrong_combination(self, lock: Int, cuts: [Depth]) -> Bool {
+  any key in 0..@keys.size { @keys[key].cuts == cuts and @is_wrong_door(lock, key) }
+}
+
+// It's intended if a key is cut to it, and all such keys are meant to open the lock.
+pub spec fn Schedule.is_intended_combination(self, lock: Int, cuts: [Depth]) -> Bool {
+  @has_key_cut_to(cuts) and every key in 0..@keys.size {
+    if @keys[key].cuts == cuts { @is_intended(lock, key) }
+  }
+}
+
+// It's unlisted if it opens the lock, but no key is cut to it.
+pub spec fn Schedule.is_unlisted_combination(self, lock: Int, cuts: [Depth]) -> Bool {
+  @lock_opens_for(lock, cuts) and not @has_key_cut_to(cuts)
+}
+
 // Whether the key's cuts at this position and the next differ by more than `max_step`.
 pub spec fn Key.is_steep_after(self, position: Int, max_step: Int) -> Bool {
   0 <= position < @cuts.size - 1
