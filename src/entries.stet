@@ -1,5 +1,6 @@
 // Reads a single line of a schedule, without regard to the others.
 import unicode
+import ./grammar
 import ./names
 import ./schedule { Depth, PinCount }
 
@@ -63,6 +64,14 @@ pub fn check_characters(line: Str) {
 }
 
 pub fn parse_entry(line: Str) -> Entry {
+  claim if succeeds {
+    grammar.has_head(line, result.kind.name, result.name) and result.value == grammar.value_of(line)
+  }
+
+  claim if succeeds {
+    if result.kind == :pins { result.name == "" } else { not names.is_blank(result.name) }
+  }
+
   (head, some(value)) = line.cut(':') else fail Mistake.not_an_entry
   words = unicode.words(head)
   keyword = words.first() else fail Mistake.not_an_entry
@@ -76,22 +85,27 @@ pub fn parse_entry(line: Str) -> Entry {
 }
 
 pub fn parse_pins(value: Str) -> PinCount {
+  claim if succeeds { value.parse_digits(10) == result }
+
   number = value.parse_digits(10) else fail Mistake.bad_pin_count
   PinCount.of(number) else fail Mistake.bad_pin_count
 }
 
+fn parse_digit(char: Char) -> Depth { char.to_digit(10) else fail Mistake.bad_cut("{char}") }
 fn parse_depth(text: Str) -> Depth { text.parse_digits(10) else fail Mistake.bad_cut(text) }
 
 // A bitting is either a run of single digits, as in 13542, or numbers with spaces between them.
 // `pins` is none if the schedule doesn't say, and then the cuts can't be counted.
 pub fn parse_cuts(value: Str, pins: PinCount?) -> List<Depth> {
-  claim if succeeds and pins is some(count) { result.size == count }
+  claim if succeeds and pins is some(count) {
+    result.size == count and grammar.spells_cuts(value, result)
+  }
 
   words = unicode.words(value)
   if words.is_empty() { fail Mistake.no_cuts }
 
   cuts = if words.size == 1 and pins != 1 {
-    words[0].char_list().map(digit => parse_depth("{digit}"))
+    words[0].char_list().map(digit => parse_digit(digit))
   } else {
     words.map(word => parse_depth(word))
   }
@@ -101,11 +115,11 @@ pub fn parse_cuts(value: Str, pins: PinCount?) -> List<Depth> {
 }
 
 pub fn parse_key_names(value: Str) -> List<Text> {
-  claim if succeeds { result.size > 0 }
+  claim if succeeds { result.size > 0 and grammar.spells_names(value, result) }
 
   if value.is_empty() { fail Mistake.no_intended_keys }
 
-  key_names = value.split(',').map(name => unicode.words(name).join(" "))
+  key_names = value.split(',').map(names.tidy)
   if key_names.any(names.is_blank) { fail Mistake.blank_in_key_list }
   key_names
 }

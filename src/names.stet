@@ -21,6 +21,9 @@ pub fn is_blank(name: Str) -> Bool {
   name.chars.all(char => char.is_space() or is_invisible(char) or unicode.char_width(char) == 0)
 }
 
+// Leaves one space between words, and none at the ends.
+pub fn tidy(name: Str) -> Text { unicode.words(name).join(" ") }
+
 // Two names are the same if their identities are equal. Names that differ only in what can't be
 // seen have to be, or the report couldn't tell their keys or doors apart.
 pub fn identity(name: Str) -> Text {
@@ -30,5 +33,5 @@ pub fn identity(name: Str) -> Text {
   }
 
   seen = Text.from_chars(name.char_list().filter(char => not is_invisible(char)))
-  unicode.name_key(unicode.words(seen).join(" "))
+  unicode.name_key(tidy(seen))
 }
