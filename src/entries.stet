@@ -9,6 +9,13 @@ pub type Kind = pins | key | lock
 // A line such as `key Master: 13542`. Only `pins` has no name.
 pub data Entry { kind: Kind, name: Text, value: Text }
 
+// Whether the entry is what this line says.
+pub spec fn Entry.is_on(self, line: Str) -> Bool {
+  grammar.has_head(line, @kind.name, @name)
+    and @value == grammar.value_of(line)
+    and if @kind == :pins { @name == "" } else { not names.is_blank(@name) }
+}
+
 // Why an entry, or the whole schedule, can't be checked.
 pub type Mistake =
   | not_utf8
@@ -50,6 +57,8 @@ pub fn Mistake.message(self) -> Text {
 
 // A comment takes a whole line, since names such as "Room #4" are common.
 pub fn is_blank_or_comment(line: Str) -> Bool {
+  claim result == grammar.is_ignored(line)
+
   text = unicode.trim(line)
   text.is_empty() or text.starts_with("#")
 }
@@ -57,20 +66,22 @@ pub fn is_blank_or_comment(line: Str) -> Bool {
 // This applies to comments too, where a stray line break of another kind could hide an entry.
 // Bytes that weren't UTF-8 have been replaced by U+FFFD.
 pub fn check_characters(line: Str) {
+  claim succeeds == grammar.is_legible(line)
+
+  spec chars = line.chars.remaining()
+  spec var done = 0
   for char in line.chars {
+    invariant 0 <= done <= chars.size and _rest.chars.remaining() == chars[done..]
+    invariant every at in 0..done { grammar.is_legible_char(chars[at]) }
+
+    spec done += 1
     if char == '\u{fffd}' { fail Mistake.not_utf8 }
     if char != '\t' and char.is_unsafe_to_print() { fail Mistake.control_character }
   }
 }
 
 pub fn parse_entry(line: Str) -> Entry {
-  claim if succeeds {
-    grammar.has_head(line, result.kind.name, result.name) and result.value == grammar.value_of(line)
-  }
-
-  claim if succeeds {
-    if result.kind == :pins { result.name == "" } else { not names.is_blank(result.name) }
-  }
+  claim if succeeds { result.is_on(line) }
 
   (head, some(value)) = line.cut(':') else fail Mistake.not_an_entry
   words = unicode.words(head)

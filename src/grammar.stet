@@ -1,27 +1,46 @@
 // What a schedule's text says, for the reader's claims. Nothing here may call the parser.
 import unicode
 import ./names
-import ./schedule { Depth, Key, Lock }
+import ./schedule { Depth, Key, Lock, Schedule }
+
+// A proof's text can be too long for real code to handle, and then these two give none.
+spec fn words_of(text: Str) -> List<Str>? {
+  if text.size <= Size.max_items() and unicode.words(text) returns _ {
+    unicode.words(text)
+  } else {
+    none
+  }
+}
+
+pub spec fn identity_of(name: Str) -> Text? {
+  if name.size <= Size.max_items() and names.identity(name) returns _ {
+    names.identity(name)
+  } else {
+    none
+  }
+}
 
 // Whether the line begins `KEYWORD NAME:`. Any run of spaces in a name counts as one.
 pub spec fn has_head(line: Str, keyword: Str, name: Str) -> Bool {
-  words = unicode.words(line.cut(':').0)
   line.has(':')
+    and words_of(line.cut(':').0) is some(words)
     and words.size > 0
     and words[0].lower_ascii() == keyword
     and words[1..].join(" ") == name
 }
 
-// All that follows the first colon.
-pub spec fn value_of(line: Str) -> Str { unicode.trim(line.cut(':').1 else "") }
+// What follows the first colon, without the spaces at its ends.
+pub spec fn value_of(line: Str) -> Str {
+  if line.size <= Size.max_items() { unicode.trim(line.cut(':').1 else "") } else { "" }
+}
 
 // Whether the value is these cuts, as a run of single digits or as one number to a word.
 pub spec fn spells_cuts(value: Str, cuts: [Depth]) -> Bool {
-  words = unicode.words(value)
+  words = words_of(value) else return false
   if words.size == 1 and cuts.size > 1 {
-    digits = words[0].char_list()
+    digits = utf8_chars(words[0])
     digits.size == cuts.size
-      and every i in 0..cuts.size { cuts[i] <= 9 and Int(digits[i]) == 48 + cuts[i] }
+      and every i in 0..cuts.size { cuts[i] <= 9 and digits[i] == '0' + cuts[i] }
   } else {
     words.size == cuts.size and every i in 0..cuts.size { words[i].parse_digits(10) == cuts[i] }
   }
@@ -29,6 +48,88 @@ pub spec fn spells_cuts(value: Str, cuts: [Depth]) -> Bool {
 
 // Whether the value is these names, with commas between them.
 pub spec fn spells_names(value: Str, key_names: [Text]) -> Bool {
-  parts = value.split(',').list()
-  parts.size == key_names.size and every i in 0..parts.size { names.tidy(parts[i]) == key_names[i] }
+  parts = value.split(',').remaining()
+  parts.size == key_names.size and every i in 0..parts.size {
+    words_of(parts[i]) is some(words) and words.join(" ") == key_names[i]
+  }
+}
+
+// Whether the value names just the `intended` keys out of `keys`, and each of them once.
+pub spec fn spells_keys(value: Str, intended: Set<Size>, keys: [Key]) -> Bool {
+  any listed: List<Text> {
+    spells_names(value, listed) and picks_keys(listed, intended, keys)
+  }
+}
+
+spec fn is_named(key: Key, name: Text) -> Bool {
+  identity_of(name) is some(identity) and identity_of(key.name) == identity
+}
+
+spec fn picks_keys(listed: [Text], intended: Set<Size>, keys: [Key]) -> Bool {
+  listed.size == intended.size
+    and (every key in intended {
+      key < keys.size and any name in listed { is_named(keys[key], name) }
+    })
+    and every name in listed {
+      any key in intended { is_named(keys[key], name) }
+    }
+}
+
+// Whether the character isn't a damaged byte, or a control character other than a tab.
+pub spec fn is_legible_char(char: Char) -> Bool {
+  char != '\u{fffd}' and (char == '\t' or not char.is_unsafe_to_print())
+}
+
+pub spec fn is_legible(line: Str) -> Bool {
+  every char in line.chars.remaining() { is_legible_char(char) }
+}
+
+// Whether the line is a blank or a comment.
+pub spec fn is_ignored(line: Str) -> Bool {
+  line.size <= Size.max_items() and (unicode.trim(line).size == 0 or unicode.trim(line)[0] == '#')
+}
+
+pub spec fn gives_pins(line: Str, pins: Int) -> Bool {
+  has_head(line, "pins", "") and value_of(line).parse_digits(10) == pins
+}
+
+pub spec fn gives_key(line: Str, key: Key) -> Bool {
+  has_head(line, "key", key.name) and spells_cuts(value_of(line), key.cuts)
+}
+
+pub spec fn gives_lock(line: Str, lock: Lock, keys: [Key]) -> Bool {
+  has_head(line, "lock", lock.name) and spells_keys(value_of(line), lock.intended, keys)
+}
+
+// Whether all of the schedule comes from the lines.
+pub spec fn adds_nothing(schedule: Schedule, lines: [Str]) -> Bool {
+  (any line in lines { gives_pins(line, schedule.pins) })
+    and (every key in schedule.keys {
+      any line in lines { gives_key(line, key) }
+    })
+    and every lock in schedule.locks {
+      any line in lines { gives_lock(line, lock, schedule.keys) }
+    }
+}
+
+// Whether the line is a blank, a comment, or a complete entry that's in the schedule.
+pub spec fn is_covered(line: Str, schedule: Schedule) -> Bool {
+  is_ignored(line)
+    or gives_pins(line, schedule.pins)
+    or (any key in schedule.keys { gives_key(line, key) })
+    or any lock in schedule.locks { gives_lock(line, lock, schedule.keys) }
+}
+
+// Whether each key and lock has a name that can be seen, and that no other of its kind has.
+pub spec fn has_clear_names(schedule: Schedule) -> Bool {
+  (every at, key in schedule.keys {
+    not names.is_blank(key.name) and every other in 0..at {
+      identity_of(schedule.keys[other].name) != identity_of(key.name)
+    }
+  })
+    and every at, lock in schedule.locks {
+      not names.is_blank(lock.name) and every other in 0..at {
+        identity_of(schedule.locks[other].name) != identity_of(lock.name)
+      }
+    }
 }

@@ -1,5 +1,8 @@
 // Reads a whole schedule, or says what's wrong with each line that it can't use.
+part proofs/reader
+
 import ./entries { Entry, Kind, Mistake }
+import ./grammar
 import ./names
 import ./schedule { Key, Lock, PinCount, Schedule }
 
@@ -10,16 +13,42 @@ pub data Unreadable { problems: List<Problem> }
 data Line { number: Int, entry: Entry }
 
 spec fn count_entries(text_lines: [Str]) -> Int {
-  text_lines.count(line => not entries.is_blank_or_comment(line))
+  text_lines.count(line => not grammar.is_ignored(line))
 }
 
 // Returns the lines that hold entries, apart from any that repeats a name.
 fn read_lines(text_lines: [Str], edit problems: List<Problem>) -> List<Line> {
   claim problems.size >= old problems.size
   claim if problems.size == old problems.size { result.size == count_entries(text_lines) }
+  claim every line in result { line.is_in(text_lines) }
+  claim has_no_repeats(result)
+  claim if problems.size == old problems.size {
+    every line in text_lines { grammar.is_legible(line) }
+  }
+
+  claim if problems.size == old problems.size {
+    every index in 0..text_lines.size {
+      grammar.is_ignored(text_lines[index]) or any line in result { line.number == index + 1 }
+    }
+  }
 
   var lines = List<Line>(), first_lines = Map<(Kind, Text), Int>()
   for index, line in text_lines {
+    invariant every found in lines { found.is_in(text_lines) }
+    invariant every _, first_line in first_lines { first_line <= index }
+    invariant every found in lines {
+      grammar.identity_of(found.entry.name) is some(identity)
+        and first_lines.has((found.entry.kind, identity))
+    }
+
+    invariant has_no_repeats(lines)
+    invariant problems.size >= old problems.size
+    invariant if problems.size == old problems.size {
+      every done in 0..index {
+        grammar.is_ignored(text_lines[done]) or any found in lines { found.number == done + 1 }
+      }
+    }
+
     number = index + 1
     entry = read_entry(line) catch mistake {
       problems.push(Problem { line: number, mistake })
@@ -40,6 +69,11 @@ fn read_lines(text_lines: [Str], edit problems: List<Problem>) -> List<Line> {
 }
 
 fn read_entry(line: Str) -> Entry? {
+  claim if succeeds { grammar.is_legible(line) }
+  claim if succeeds {
+    if result is some(entry) { entry.is_on(line) } else { grammar.is_ignored(line) }
+  }
+
   entries.check_characters(line)
   if entries.is_blank_or_comment(line) { none } else { entries.parse_entry(line) }
 }
@@ -52,6 +86,11 @@ fn parse_each<T>(
 ) -> List<T> {
   claim result.size <= lines.size
   claim result.size + problems.size == lines.size + old problems.size
+  claim if result.size == lines.size {
+    every at in 0..lines.size {
+      parse(lines[at].entry) returns item and identical(item, result[at])
+    }
+  }
 
   var items = List<T>()
   for line in lines {
@@ -67,19 +106,38 @@ fn parse_each<T>(
 }
 
 fn parse_lock(entry: Entry, key_indexes: Map<Text, Size>) -> Lock {
+  claim if succeeds {
+    result.name == entry.name and looks_up(entry.value, key_indexes, result.intended)
+  }
+
   var intended = Set<Size>()
-  for name in entries.parse_key_names(entry.value) {
+  key_names = entries.parse_key_names(entry.value)
+  for at, name in key_names {
+    invariant intended.size == at
+    invariant every key in intended {
+      any done in 0..at { index_of(key_names[done], key_indexes) == key }
+    }
+
+    invariant every done in 0..at {
+      index_of(key_names[done], key_indexes) is some(key) and intended.has(key)
+    }
+
     key = key_indexes.get(names.identity(name)) else fail Mistake.unknown_key(name)
 
     // The repeat is probably a slip for some other key, which would then be left out.
     if not intended.add(key) { fail Mistake.key_listed_twice(name) }
   }
 
+  prove finds_keys(key_names, key_indexes, intended)
   Lock { name: entry.name, intended }
 }
 
 // This includes the keys whose cuts are unreadable, so that their locks aren't blamed as well.
 fn index_by_name(key_lines: [Line]) -> Map<Text, Size> {
+  claim every name, index in result {
+    index < key_lines.size and grammar.identity_of(key_lines[index].entry.name) == name
+  }
+
   var indexes = Map<Text, Size>()
   for index, line in key_lines { indexes[names.identity(line.entry.name)] = index }
   indexes
@@ -90,6 +148,20 @@ pub fn read_schedule(text: Str) -> Schedule {
   claim if succeeds {
     count_entries(text.lines()) == 1 + result.keys.size + result.locks.size
   }
+
+  // Each key has the cuts that its line gives, and each lock has the keys that its line names.
+  claim if succeeds { grammar.adds_nothing(result, text.lines()) }
+
+  // A line that's unreadable or incomplete is never let through.
+  claim if succeeds {
+    every line in text.lines() { grammar.is_covered(line, result) }
+  }
+
+  claim if succeeds {
+    every line in text.lines() { grammar.is_legible(line) }
+  }
+
+  claim if succeeds { grammar.has_clear_names(result) }
 
   var problems = List<Problem>()
   lines = read_lines(text.lines(), edit problems)
@@ -122,5 +194,14 @@ pub fn read_schedule(text: Str) -> Schedule {
   if not problems.is_empty() { fail Unreadable { problems } }
 
   [pins] = pin_counts else panic("a missing or repeated pins line is a problem")
+  proof kinds_add_up(lines)
+  prove pins_lines.size == 1 and keys.size == key_lines.size and locks.size == lock_lines.size
+  prove pins_lines[0].entry.value.parse_digits(10) == pins
+  prove keys_match(key_lines, keys)
+  prove locks_match(lock_lines, key_indexes, locks)
+  prove grammar.gives_pins(text.lines()[pins_lines[0].number - 1], pins)
+  proof keys_are_as_written(text.lines(), lines, keys)
+  proof locks_are_as_written(text.lines(), lines, key_indexes, keys, locks)
+  proof names_are_clear(text.lines(), lines, Schedule { pins, keys, locks })
   Schedule { pins, keys, locks }
 }

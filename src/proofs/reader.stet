@@ -1,0 +1,146 @@
+// Lemmas that tie a schedule to the lines that it was read from.
+part of reader
+
+spec fn Line.is_in(self, text_lines: [Str]) -> Bool {
+  1 <= @number <= text_lines.size and @entry.is_on(text_lines[@number - 1])
+}
+
+spec fn has_no_repeats(lines: [Line]) -> Bool {
+  every later in 0..lines.size {
+    every earlier in 0..later {
+      lines[earlier].entry.kind != lines[later].entry.kind
+        or grammar.identity_of(lines[earlier].entry.name)
+          != grammar.identity_of(lines[later].entry.name)
+    }
+  }
+}
+
+spec fn index_of(name: Text, key_indexes: Map<Text, Size>) -> Size? {
+  key_indexes.get(try grammar.identity_of(name))
+}
+
+spec fn finds_keys(listed: [Text], key_indexes: Map<Text, Size>, intended: Set<Size>) -> Bool {
+  listed.size == intended.size
+    and (every key in intended {
+      any name in listed { index_of(name, key_indexes) == key }
+    })
+    and every name in listed {
+      index_of(name, key_indexes) is some(key) and intended.has(key)
+    }
+}
+
+spec fn looks_up(value: Str, key_indexes: Map<Text, Size>, intended: Set<Size>) -> Bool {
+  any listed: List<Text> {
+    grammar.spells_names(value, listed) and finds_keys(listed, key_indexes, intended)
+  }
+}
+
+proof fn lookup_finds_keys(
+  value: Text,
+  key_indexes: Map<Text, Size>,
+  intended: Set<Size>,
+  keys: [Key],
+) {
+  require looks_up(value, key_indexes, intended)
+  require every name, index in key_indexes {
+    index < keys.size and grammar.identity_of(keys[index].name) == name
+  }
+
+  claim grammar.spells_keys(value, intended, keys)
+}
+
+proof fn kind_has_no_repeats(lines: [Line], kind: Kind) {
+  require has_no_repeats(lines)
+  claim has_no_repeats(lines.filter(line => line.entry.kind == kind))
+
+  if lines.size > 0 { kind_has_no_repeats(lines[..lines.size - 1], kind) }
+}
+
+proof fn kinds_add_up(lines: [Line]) {
+  claim lines.size
+    == lines.filter(line => line.entry.kind == :pins).size
+      + lines.filter(line => line.entry.kind == :key).size
+      + lines.filter(line => line.entry.kind == :lock).size
+}
+
+spec fn keys_match(key_lines: [Line], keys: [Key]) -> Bool {
+  keys.size == key_lines.size and every at in 0..keys.size {
+    keys[at].name == key_lines[at].entry.name
+      and grammar.spells_cuts(key_lines[at].entry.value, keys[at].cuts)
+  }
+}
+
+spec fn locks_match(lock_lines: [Line], key_indexes: Map<Text, Size>, locks: [Lock]) -> Bool {
+  locks.size == lock_lines.size and every at in 0..locks.size {
+    locks[at].name == lock_lines[at].entry.name
+      and looks_up(lock_lines[at].entry.value, key_indexes, locks[at].intended)
+  }
+}
+
+proof fn keys_are_as_written(source: [Str], lines: [Line], keys: [Key]) {
+  spec key_lines = lines.filter(line => line.entry.kind == :key)
+
+  require every line in lines { line.is_in(source) }
+  require keys_match(key_lines, keys)
+
+  claim every key in keys {
+    any line in source { grammar.gives_key(line, key) }
+  }
+
+  claim every line in lines {
+    if line.entry.kind == :key {
+      any key in keys { grammar.gives_key(source[line.number - 1], key) }
+    }
+  }
+
+  prove every at in 0..keys.size {
+    grammar.gives_key(source[key_lines[at].number - 1], keys[at])
+  }
+}
+
+proof fn locks_are_as_written(
+  source: [Str],
+  lines: [Line],
+  key_indexes: Map<Text, Size>,
+  keys: [Key],
+  locks: [Lock],
+) {
+  spec lock_lines = lines.filter(line => line.entry.kind == :lock)
+
+  require every line in lines { line.is_in(source) }
+  require locks_match(lock_lines, key_indexes, locks)
+  require every name, index in key_indexes {
+    index < keys.size and grammar.identity_of(keys[index].name) == name
+  }
+
+  claim every lock in locks {
+    any line in source { grammar.gives_lock(line, lock, keys) }
+  }
+
+  claim every line in lines {
+    if line.entry.kind == :lock {
+      any lock in locks { grammar.gives_lock(source[line.number - 1], lock, keys) }
+    }
+  }
+
+  prove every at in 0..locks.size {
+    grammar.gives_lock(source[lock_lines[at].number - 1], locks[at], keys)
+  } by {
+    lookup_finds_keys(lock_lines[at].entry.value, key_indexes, locks[at].intended, keys)
+  }
+}
+
+proof fn names_are_clear(source: [Str], lines: [Line], schedule: Schedule) {
+  spec key_lines = lines.filter(line => line.entry.kind == :key)
+  spec lock_lines = lines.filter(line => line.entry.kind == :lock)
+
+  require has_no_repeats(lines), every line in lines { line.is_in(source) }
+  require schedule.keys.size == key_lines.size, schedule.locks.size == lock_lines.size
+  require every at, key in schedule.keys { key.name == key_lines[at].entry.name }
+  require every at, lock in schedule.locks { lock.name == lock_lines[at].entry.name }
+
+  claim grammar.has_clear_names(schedule)
+
+  kind_has_no_repeats(lines, :key)
+  kind_has_no_repeats(lines, :lock)
+}
