@@ -48,6 +48,11 @@ fn check(text: Str, limits: Limits, lists_combinations: Bool) -> Outcome {
     }
   }
 
+  claim (result == :unreadable) == reader.read_schedule failed _
+
+  // There's no verdict without the whole report.
+  claim if result is :passed | :failed { report.write returned _ }
+
   schedule = reader.read_schedule(text) catch unreadable {
     print_problems(unreadable.problems)
     return :unreadable
@@ -63,6 +68,9 @@ fn check(text: Str, limits: Limits, lists_combinations: Bool) -> Outcome {
 }
 
 fn main() -> u8 {
+  // Apart from --help, only a schedule that passes exits with 0.
+  claim if result == 0 { check returned :passed or cli.report called }
+
   options = cli.read<Options>("keycheck", reject_repeats: true) catch e { return cli.report(e) }
   input = io.reader_or_stdin(options.file.path()).read_all() catch e {
     print_error("{e}")
