@@ -1,5 +1,5 @@
 #!/bin/sh
-# Runs the built program on a schedule the size of a campus, and on a very long listing.
+# Runs the built program on a schedule the size of a campus, a very long listing and many findings.
 set -eu
 
 # 4,096 offices each have a key of their own and the master, and one entrance takes all of those
@@ -38,3 +38,21 @@ lock Vault: A, B
 END
 "$PROGRAM" wide --list --max-step 8 --min-wafer 2 > out
 [ "$(grep -c '  unlisted$' out)" = 1048574 ]
+
+# No finding is left out of a long report. Each key is too steep and has a twin that isn't meant for
+# the lock, and the lock's depths are all 1 apart.
+awk 'BEGIN {
+  print "pins: 2"
+  for (n = 0; n < 3000; n++) print "key K" n ": " n " " n + 9 "\nkey Twin " n ": " n " " n + 9
+  printf "lock Hall: K0"
+  for (n = 1; n < 3000; n++) printf ", K%d", n
+  print ""
+}' > faulty
+code=0
+"$PROGRAM" faulty --max-step 8 --min-wafer 2 > out || code=$?
+[ "$code" = 1 ]
+[ "$(sort -u out | grep -c '^WRONG DOOR  key "Twin ')" = 3000 ]
+[ "$(sort -u out | grep -c '^STEEP CUT ')" = 6000 ]
+[ "$(sort -u out | grep -c '^THIN WAFER ')" = 5998 ]
+grep -qxF '  combinations  9,000,000: 0 intended, 3,000 wrong, 8,997,000 unlisted' out
+grep -qxF 'FAIL: 3,000 wrong doors, 6,000 steep cuts and 5,998 thin wafers in 6,000 keys and 1 lock' out
