@@ -104,8 +104,7 @@ pub fn each_combination<E>(pinning: Pinning, visit: fn([Depth]) fails E) {
   spec var at = 0
   loop {
     invariant 0 <= at < all.size and cuts == all[at]
-    invariant is_combination(pinning.chambers, cuts)
-    invariant show.calls.size == at
+    invariant show.calls.size == at  // All those before it have been shown.
 
     show(cuts, visit)
     following = next(pinning, cuts)

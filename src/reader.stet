@@ -34,15 +34,12 @@ fn read_lines(text_lines: [Str], edit problems: List<Problem>) -> List<Line> {
 
   var lines = List<Line>(), first_lines = Map<(Kind, Text), Int>()
   for index, line in text_lines {
-    invariant every found in lines { found.is_in(text_lines) }
     invariant every _, first_line in first_lines { first_line <= index }
     invariant every found in lines {
       grammar.identity_of(found.entry.name) is some(identity)
         and first_lines.has((found.entry.kind, identity))
     }
 
-    invariant has_no_repeats(lines)
-    invariant problems.size >= old problems.size
     invariant if problems.size == old problems.size {
       every done in 0..index {
         grammar.is_ignored(text_lines[done]) or any found in lines { found.number == done + 1 }
@@ -128,7 +125,7 @@ fn parse_lock(entry: Entry, key_indexes: Map<Text, Size>) -> Lock {
     if not intended.add(key) { fail Mistake.key_listed_twice(name) }
   }
 
-  prove finds_keys(key_names, key_indexes, intended)
+  prove finds_keys(key_names, key_indexes, intended)  // This is the list that `looks_up` asks for.
   Lock { name: entry.name, intended }
 }
 

@@ -51,7 +51,6 @@ proof fn count_kinds(schedule: Schedule, lock: Size, pinning: Pinning, listed: L
       and schedule.is_wrong_combination(lock, cuts) == has_wrong_key(listed, cuts)
       and schedule.is_intended_combination(lock, cuts) == not has_wrong_key(listed, cuts)
   } by {
-    each_is_accounted_for(schedule, lock, pinning, cuts)
     kind_shows_in_listed(schedule, lock, listed, cuts)
   }
 

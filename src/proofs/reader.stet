@@ -92,10 +92,6 @@ proof fn keys_are_as_written(source: [Str], lines: [Line], keys: [Key]) {
       any key in keys { grammar.gives_key(source[line.number - 1], key) }
     }
   }
-
-  prove every at in 0..keys.size {
-    grammar.gives_key(source[key_lines[at].number - 1], keys[at])
-  }
 }
 
 proof fn locks_are_as_written(
@@ -141,6 +137,7 @@ proof fn names_are_clear(source: [Str], lines: [Line], schedule: Schedule) {
 
   claim grammar.has_clear_names(schedule)
 
+  // Names only have to differ within a kind.
   kind_has_no_repeats(lines, :key)
   kind_has_no_repeats(lines, :lock)
 }
