@@ -9,7 +9,7 @@ Checks a master key schedule before any key is cut. It names each key that opens
 - `--list` also prints every combination of each lock.
 - `-` in place of the file reads standard input.
 
-It exits with 0 if the schedule passes, 1 if it fails, 2 if the schedule or the command line is unreadable or incomplete, and 3 if the report couldn't be written.
+It exits with 0 if the schedule passes, 1 if it fails, 2 if the schedule or the command line is unreadable or incomplete, and 3 if the report couldn't be written. If its output is a pipe that's closed early, as by `| head`, it exits with 141.
 
 ## The schedule
 This is example.txt:
@@ -48,17 +48,26 @@ If any line is unreadable or incomplete, each such line is reported and nothing 
 `depths` shows what the lock accepts at each pin, with brackets where it has wafers. Any choice of one depth per pin opens it. Each such combination is *wrong* if a listed key that shouldn't open the lock is cut to it, *intended* if only the lock's own keys are, and otherwise *unlisted*. Unlisted combinations don't fail a schedule, but a key that's cut to one later will open that door.
 
 ## What's proved
-For every schedule as it was read, and any limits:
+For any schedule that the reader accepts:
+- Each key has the name and the cuts that its line gives. Each lock has its line's name, and just the keys that the line names. The number of pins is the one that's written.
+- No line is skipped, and nothing is made up. Each line is a blank, a comment or a complete entry, and none has a control character other than a tab.
+- No name is blank, and no two keys or two locks have the same name.
+
+For that schedule, and any limits:
 - The wrong doors that are found are exactly those that a listed key opens and isn't meant to.
 - The steep cuts and thin wafers that are found are exactly those that break your limits.
 - Each lock's depths are just those of its intended keys, and each of those keys opens it.
-- The check passes only a schedule that has none of those three faults, and fails only one that has some.
-- A lock's total is the product of its numbers of depths, and its three counts add up to that.
-- The stepping behind `--list` starts at a lock's first combination, and never skips, repeats or makes one up.
-- The check never passes a schedule that the reader refused. One that the reader accepts has a key or a lock for each line, apart from blanks, comments and the `pins` line.
+- Each combination that opens a lock is exactly one of intended, wrong and unlisted. The lock's three counts are the numbers of each kind, and its total is the number of them all.
+- The walk behind `--list` visits each of those combinations once, and nothing else, unless writing fails. The keys that are found for a combination are just those that are cut to it, each rightly marked as intended or wrong.
+- The check passes only a schedule that has none of those three faults, and fails only one that has some. It does neither if the reader refused the schedule, or if writing the report failed.
+- Once the command line is accepted, the tool exits with 0 only if the check passed.
+
+The proofs start at the decoded text and the two limits, and stop at the values that are handed to the printing code. They take splitting text into lines and words from Stet's libraries, and they say nothing of a run that crashes, as it would if memory ran out.
 
 ## What's only tested, or checked as it runs
-- Reading names and depths from the text, and refusing each kind of bad line, is tested.
-- Sorting combinations into intended, wrong and unlisted, printing the report and choosing the exit code are tested, against a model that tries every possible bitting on small schedules.
+- Which names count as blank, and which count as the same, is tested. The proofs use the program's own answers to both.
+- That a well-formed schedule is accepted is tested, and so is the message for each kind of bad line. Generated schedules are also spoiled by one slip at a time, and each has to be refused.
+- Reading the command line and the file, printing the report, and the other exit codes are tested. So are the order of the findings, and that each is printed once.
+- The whole report, with and without `--list`, is compared with a slow model's. Its schedules have up to 8 pins, 10 keys and 6 locks, with depths over 9, lines in any order and names that are spelled in several ways.
 - That every key has one cut per pin, and that every lock names real keys, is checked again on each run before the schedule is used.
-- A schedule of 4,097 keys and 4,097 locks is tested. Every key is tried in every lock, so 30,000 of each take about 5 seconds.
+- A schedule of 4,097 keys and 4,097 locks is tested, as are a million combinations and 15,000 findings. Every key is tried in every lock, so 30,000 of each take about 5 seconds.
