@@ -52,6 +52,7 @@ proof fn precedes_one_way(a: [Depth], b: [Depth]) { claim not (precedes(a, b) an
 proof fn first_is_at_start(chambers: [Chamber], cuts: List<Depth>) {
   spec all = all_combinations(chambers)
 
+  require chambers.size <= Size.max_items()  // `other` ranges only over lists that code can hold.
   require is_combination(chambers, cuts)
   require every other: List<Depth> {
     if is_combination(chambers, other) { not precedes(other, cuts) }
@@ -67,6 +68,7 @@ proof fn first_is_at_start(chambers: [Chamber], cuts: List<Depth>) {
 proof fn next_is_adjacent(chambers: [Chamber], cuts: List<Depth>, following: List<Depth>?) {
   spec all = all_combinations(chambers)
 
+  require chambers.size <= Size.max_items()  // `other` ranges only over lists that code can hold.
   require if following is some(row) { is_combination(chambers, row) and precedes(cuts, row) }
   require every other: List<Depth> {
     if is_combination(chambers, other) and precedes(cuts, other) {
