@@ -111,6 +111,8 @@ fn parse_lock(entry: Entry, key_indexes: Map<Text, Size>) -> Lock {
   key_names = entries.parse_key_names(entry.value)
   for at, name in key_names {
     invariant intended.size == at
+
+    // Each key so far was named, and each name so far has its key.
     invariant every key in intended {
       any done in 0..at { index_of(key_names[done], key_indexes) == key }
     }

@@ -61,7 +61,7 @@ proof fn first_is_at_start(chambers: [Chamber], cuts: List<Depth>) {
   claim all.size > 0 and all[0] == cuts
 
   all_combinations_ascend(chambers)
-  all_combinations_has(chambers, cuts)
+  all_combinations_has(chambers, cuts)  // It's in the list, so only its place is in question.
   all_combinations_has(chambers, all[0])
 }
 
