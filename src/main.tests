@@ -146,6 +146,15 @@ test "a key or a lock whose name can't be seen is incomplete" with scenarios {
   })
 }
 
+test "a lock gets the key that its line appears to name" with scenarios {
+  with_tool(() => {
+    keys = "pins: 3\nkey A 1: 135\nkey A1: 555\nkey Lost: 135"
+    outcome = run_command("- {limits}", input: "{keys}\nlock Office: A\u{2800}1")
+    expect outcome.exit_code == 1
+    expect outcome.stdout.contains(`WRONG DOOR  key "Lost" (135) opens "Office"`)
+  })
+}
+
 test "a reader that goes away ends the tool with 141" with scenarios {
   with_tool(() => {
     process = start_command("sound {limits}")

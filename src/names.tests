@@ -14,6 +14,7 @@ test "case, spacing and invisible characters don't change a name" {
       "Bu\u{308}ro\u{a0}1",
       "Bü\u{ad}ro 1\u{200b}",
       "Büro \u{200b} 1",
+      "Büro 1\u{16fe4}",
       "Bu\u{200d}\u{308}ro 1",
     )
   )

@@ -46,6 +46,7 @@ test "one bad line refuses a schedule that's otherwise fine" {
     ("key B:", "this key has no cuts"),
     ("key: 12", "this key has no name"),
     ("key \u{200b}: 12", "this key has no name"),
+    ("key \u{13441}: 12", "this key has no name"),
     ("lock \u{200b}: A", "this lock has no name"),
     ("lock E: A, \u{200b}", "a key's name is missing beside a comma"),
     ("key B, C: 12", "a key's name can't have a comma"),
