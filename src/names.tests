@@ -20,6 +20,19 @@ test "case, spacing and invisible characters don't change a name" {
   )
 }
 
+test "every character that leaves an empty column is a space in a name" {
+  for code in 0..=0x10ffff {
+    char = Char.of(u32(code)) else continue
+
+    // The width tables give these a column, but they're only drawn at a line's end, or not at all.
+    if char == '\u{ad}' or unicode.category(char) == :unassigned { continue }
+
+    if unicode.char_width(char) > 0 and is_blank("{char}") {
+      expect identity("A{char}1") == identity("A 1")
+    }
+  }
+}
+
 test "whatever can be seen tells names apart" {
   expect identity("Büro 1")
     != identity(each("Buro 1", "Büro1", "Büro 2", "Büro 1.", "Büro\u{200b}1"))

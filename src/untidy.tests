@@ -19,6 +19,7 @@ fn respelled(edit rng: Rng, name: Str) -> Text {
     name.upper_ascii().replace("ü", "Ü"),
     name.replace("ü", "u\u{308}"),
     "{name}\u{200b}",
+    name.replace(" ", pick(edit rng, ["\u{2800}", "\u{3164}", " \u{ffa0}"])),
   ]
   spelling = spellings[rng.below(spellings.size)]
   respaced(edit rng, spelling)
