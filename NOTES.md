@@ -15,7 +15,7 @@
 6. A readable schedule passes exactly when it has no wrong door, no step that's too large and no wafer that's too thin.
 
 ## Other rules
-- Names match whatever their case, spacing and invisible characters, so `Grand Master` and `grand  master` are one key. Letters that only look alike, such as a Latin and a Cyrillic A, are different. A key and a lock can share a name.
+- Names match whatever their case, spacing and invisible characters, so `Grand Master` and `grand  master` are one key. A character that's drawn as a blank, such as blank braille, is a space. Letters that only look alike, such as a Latin and a Cyrillic A, are different. A key and a lock can share a name.
 - A name needs a character that can be seen. One that has only zero-width spaces, blank fillers or bare accents counts as missing.
 - No name can have a colon, and a key's name can't have a comma.
 - Two keys or two locks with one name, a second `pins` line, and a key that's listed twice for one lock are all refused.

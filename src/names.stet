@@ -1,24 +1,34 @@
 // What counts as a name for a key or a lock, and when two names are the same.
 import unicode
 
-// Unicode classes these two as symbols, but they're drawn as blanks.
-const blank_braille = '\u{2800}'
-const blank_notehead = '\u{1d159}'
+// Unicode classes these as letters or symbols, but each is drawn as an empty column or two.
+const blank_glyphs: List<Char> = [
+  '\u{115f}',   // Hangul's initial filler
+  '\u{2800}',   // blank braille
+  '\u{3164}',   // the Hangul filler
+  '\u{ffa0}',   // the halfwidth Hangul filler
+  '\u{13441}',  // the hieroglyphic full blank
+  '\u{13442}',  // the hieroglyphic half blank
+  '\u{1d159}',  // the null notehead
+]
 
-// Whether the character leaves no mark on a screen, though it isn't a space.
+const khitan_filler = '\u{16fe4}'  // Unicode classes this as an accent.
+
+// Whether the character looks like a space.
+fn is_gap(char: Char) -> Bool { char.is_space() or blank_glyphs.has(char) }
+
+// Whether the character leaves neither a mark nor a gap on a screen.
 fn is_invisible(char: Char) -> Bool {
   if Int(char) < 0x80 { return false }  // This saves looking up most characters.
+  if is_gap(char) { return false }
 
-  unicode.is_default_ignorable(char)
-    or unicode.category(char) == :format
-    or char == blank_braille
-    or char == blank_notehead
+  unicode.is_default_ignorable(char) or unicode.category(char) == :format or char == khitan_filler
 }
 
 // Whether the report would show nothing for this name. An accent has no width, so it needs a
 // letter.
 pub fn is_blank(name: Str) -> Bool {
-  name.chars.all(char => char.is_space() or is_invisible(char) or unicode.char_width(char) == 0)
+  name.chars.all(char => is_gap(char) or is_invisible(char) or unicode.char_width(char) == 0)
 }
 
 // Leaves one space between words, and none at the ends.
@@ -32,6 +42,7 @@ pub fn identity(name: Str) -> Text {
     return unicode.name_key(name)
   }
 
-  seen = Text.from_chars(name.char_list().filter(char => not is_invisible(char)))
-  unicode.name_key(tidy(seen))
+  seen = name.char_list().filter(char => not is_invisible(char))
+  spaced = Text.from_chars(seen.map(char => if is_gap(char) { ' ' } else { char }))
+  unicode.name_key(tidy(spaced))
 }
