@@ -155,6 +155,17 @@ test "a lock gets the key that its line appears to name" with scenarios {
   })
 }
 
+test "a key with only its first cut isn't taken for a run of digits" with scenarios {
+  with_tool(() => {
+    start = "pins: 2\nkey Master: 10 8\nkey A: 12 10\nlock Office: Master, A"
+    expect run_command("- {limits}", input: "{start}\nkey Lost: 12 8").exit_code == 1
+
+    outcome = run_command("- {limits}", input: "{start}\nkey Lost: 12")
+    expect outcome.exit_code == 2 and outcome.stdout == ""
+    expect outcome.stderr.starts_with("keycheck: line 5: ")
+  })
+}
+
 test "a reader that goes away ends the tool with 141" with scenarios {
   with_tool(() => {
     process = start_command("sound {limits}")
