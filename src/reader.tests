@@ -62,6 +62,18 @@ test "one bad line refuses a schedule that's otherwise fine" {
   }
 }
 
+test "a key that lost cuts is refused, however many digits the schedule's depths have" {
+  pins = each(2..=5)
+  depth = each("7", "07", "12", "335", "1000", "12345")
+  wide_at = each(0..pins)
+  whole = List.filled_by(pins, pin => if pin == wide_at { depth } else { "1" }).join(" ")
+  short = "{depth} ".repeat(each(1..pins))
+  (before, after) = each(("key A: {whole}", ""), ("", "key A: {whole}"))
+
+  problems = problems_in("{before}\nkey B: {short}\n{after}\nlock D: A\npins: {pins}")
+  expect problems.size == 1 and problems[0].starts_with("2: ")
+}
+
 test "every bad line is reported in order, and a bad key isn't held against its locks" {
   expect problems_in("lock D: A, B\nlock E: A\nkey A: 1?\npins: two") == [
     `1: there's no key named "B"`,
