@@ -27,7 +27,7 @@ This is example.txt:
     lock Front door: Master, Office, Store
     lock Closet: Master, Cleaner
 
-A schedule has one `pins` line, a `key` line with each key's cuts, and a `lock` line with the keys that are meant to open each lock, in any order. If a depth is over 9, put spaces between the cuts, as in `3 5 10 4 3`. A comment takes a whole line.
+A schedule has one `pins` line, a `key` line with each key's cuts, and a `lock` line with the keys that are meant to open each lock, in any order. If a depth is over 9, put spaces between the cuts, as in `3 5 10 4 3`. A key also needs spaces if it could pass for one cut, as `12` could in a two-pin schedule where another key is `10 8`. A comment takes a whole line.
 
 If any line is unreadable or incomplete, each such line is reported and nothing is checked.
 

@@ -27,6 +27,7 @@ pub type Mistake =
   | no_cuts
   | bad_cut(Text)
   | wrong_cut_count(found: Size, pins: PinCount)
+  | unclear_cuts(Text)
   | no_intended_keys
   | blank_in_key_list
   | unknown_key(Text)
@@ -45,6 +46,8 @@ pub fn Mistake.message(self) -> Text {
     :no_cuts => "this key has no cuts"
     :bad_cut(cut) => "can't read \"{cut}\" as a depth"
     :wrong_cut_count(found, pins) => "this key has {found.with_noun("cut", "cuts")}, but the locks have {pins.with_noun("pin", "pins")}"
+    :unclear_cuts(digits) =>
+      "\"{digits}\" could be one cut in this schedule, so put spaces between the cuts"
     :no_intended_keys => "this lock has no keys"
     :blank_in_key_list => "a key's name is missing beside a comma"
     :unknown_key(name) => "there's no key named \"{name}\""
@@ -105,9 +108,18 @@ pub fn parse_pins(value: Str) -> PinCount {
 fn parse_digit(char: Char) -> Depth { char.to_digit(10) else fail Mistake.bad_cut("{char}") }
 fn parse_depth(text: Str) -> Depth { text.parse_digits(10) else fail Mistake.bad_cut(text) }
 
+// The most digits in any cut of a bitting that has a number for each pin. It's none for any other.
+pub fn widest_cut(value: Str, pins: PinCount?) -> Size? {
+  words = unicode.words(value)
+  if pins != words.size or words.any(word => word.parse_digits(10) is none) { return none }
+
+  words.map(word => word.size).max()
+}
+
 // A bitting is either a run of single digits, as in 13542, or numbers with spaces between them.
-// `pins` is none if the schedule doesn't say, and then the cuts can't be counted.
-pub fn parse_cuts(value: Str, pins: PinCount?) -> List<Depth> {
+// `pins` is none if the schedule doesn't say, and then the cuts can't be counted. `cut_width` is
+// the most digits that a cut has anywhere in the schedule.
+pub fn parse_cuts(value: Str, pins: PinCount?, cut_width: Size = 1) -> List<Depth> {
   claim if succeeds and pins is some(count) {
     result.size == count and grammar.spells_cuts(value, result)
   }
@@ -122,6 +134,9 @@ pub fn parse_cuts(value: Str, pins: PinCount?) -> List<Depth> {
   }
 
   if pins is some(count) and cuts.size != count { fail Mistake.wrong_cut_count(cuts.size, count) }
+
+  // Where cuts can have two digits, 12 may be all that's left of 12 8.
+  if words.size == 1 and 1 < cuts.size <= cut_width { fail Mistake.unclear_cuts(words[0]) }
   cuts
 }
 

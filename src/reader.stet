@@ -169,9 +169,11 @@ pub fn read_schedule(text: Str) -> Schedule {
   lock_lines = lines.filter(line => line.entry.kind == :lock)
 
   pin_counts = parse_each(pins_lines, edit problems, entry => entries.parse_pins(entry.value))
+  widths = key_lines.filter_map(line => entries.widest_cut(line.entry.value, pin_counts.first()))
+  cut_width = widths.max() else 1
   keys = parse_each(key_lines, edit problems, entry => Key {
     name: entry.name,
-    cuts: entries.parse_cuts(entry.value, pin_counts.first()),
+    cuts: entries.parse_cuts(entry.value, pin_counts.first(), cut_width),
   })
 
   key_indexes = index_by_name(key_lines)

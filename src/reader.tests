@@ -9,7 +9,7 @@ fn problems_in(text: Str) -> List<Text> {
 
 test "entries can come in any order, and names match whatever their case" {
   text =
-    "\u{feff}# A shop\r\nlock Büro: MASTER, a 1\r\n\r\nkey A  1: 1 10\r\nkey Master: 35\r\npins: 2"
+    "\u{feff}# A shop\r\nlock Büro: MASTER, a 1\r\n\r\nkey A  1: 1 10\r\nkey Master: 3 5\r\npins: 2"
   expect read_schedule(text) == Schedule {
     pins: 2,
     keys: [Key { name: "A 1", cuts: [1, 10] }, Key { name: "Master", cuts: [3, 5] }],
@@ -72,6 +72,17 @@ test "a key that lost cuts is refused, however many digits the schedule's depths
 
   problems = problems_in("{before}\nkey B: {short}\n{after}\nlock D: A\npins: {pins}")
   expect problems.size == 1 and problems[0].starts_with("2: ")
+}
+
+test "a run of digits is refused only if another key has a cut that's as long" {
+  expect problems_in("pins: 2\nkey A: 12\nkey B: 1 10\nlock D: A")
+    == [`2: "12" could be one cut in this schedule, so put spaces between the cuts`]
+  expect problems_in("pins: 2\nkey A: 12\nkey B: 1 9\nlock D: A").is_empty()
+  expect problems_in("pins: 3\nkey A: 123\nkey B: 1 10 12\nlock D: A").is_empty()
+  expect problems_in("pins: 1\nkey A: 12\nkey B: 100\nlock D: A").is_empty()
+
+  // A bad line isn't held against a good one.
+  expect problems_in("pins: 2\nkey A: 12\nkey B: {each("34 new", "34 5 6")}\nlock D: A").size == 1
 }
 
 test "every bad line is reported in order, and a bad key isn't held against its locks" {

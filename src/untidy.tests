@@ -30,18 +30,29 @@ fn entry(edit rng: Rng, keyword: Str, name: Str, value: Str) -> Text {
   respaced(edit rng, "{word} {name}") + ":" + padding(edit rng) + value + padding(edit rng)
 }
 
-fn bitting(edit rng: Rng, cuts: [Int]) -> Text {
-  if cuts.all(cut => cut <= 9) and rng.below(2) == 0 { return cuts.map(cut => "{cut}").join("") }
+// Each key's bitting. A run of digits is only used where it's longer than any one cut.
+fn bittings(building: Building, edit rng: Rng) -> List<Text> {
+  zero = pick(edit rng, ["", "0"])
+  rows = List.filled_by(building.keys.size, key => {
+    building.cuts(key).map(cut => pick(edit rng, ["", zero]) + "{cut}")
+  })
 
-  cuts.map(cut => pick(edit rng, ["", "", "", "0"]) + "{cut}").join(gap(edit rng))
+  allows_runs = rows.all(row => row.all(cut => cut.size < building.pins))
+  List.filled_by(rows.size, key => {
+    cuts = building.cuts(key)
+    if allows_runs and cuts.all(cut => cut <= 9) and rng.below(2) == 0 {
+      cuts.map(cut => "{cut}").join("")
+    } else {
+      rows[key].join(gap(edit rng))
+    }
+  })
 }
 
 // The keys stay in the building's order, and so do the locks, since the report follows those.
 pub fn lines(building: Building, edit rng: Rng) -> List<Text> {
   pins = [entry(edit rng, "pins", "", "{building.pins}")]
   var keys = List<Text>(), locks = List<Text>()
-  for key in 0..building.keys.size {
-    cuts = bitting(edit rng, building.cuts(key))
+  for key, cuts in bittings(building, edit rng) {
     keys.push(entry(edit rng, "key", building.key_name(key), cuts))
   }
 
