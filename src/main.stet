@@ -50,26 +50,44 @@ fn check(text: Str, limits: Limits, lists_combinations: Bool) -> Outcome {
 
   claim (result == :unreadable) == reader.read_schedule failed _
 
-  // There's no verdict without the whole report.
-  claim if result is :passed | :failed { report.write returned _ }
+  // The report is given this very schedule's findings, under the user's limits.
+  claim before report.write(shown, shown_limits, findings, _, _) {
+    (any reader.read_schedule(given) returned parsed { given == text and identical(parsed, shown) })
+      and shown_limits == limits
+      and findings == Audit.of(shown, limits)
+  }
+
+  // There's no verdict without the whole report, down to the last bytes in the output's buffer.
+  claim if result is :passed | :failed { report.write returned _ and io.with_stdout returned _ }
 
   schedule = reader.read_schedule(text) catch unreadable {
     print_problems(unreadable.problems)
     return :unreadable
   }
 
-  audit = Audit.of(schedule, limits)
-  io.with_stdout(add => report.write(schedule, limits, audit, lists_combinations, add)) catch e {
+  var passes = false
+  io.with_stdout(add => {
+    audit = Audit.of(schedule, limits)
+    report.write(schedule, limits, audit, lists_combinations, add)
+    passes = audit.passes()
+  }) catch e {
     print_error("the report is incomplete: {e}")
     return :report_lost
   }
 
-  if audit.passes() { :passed } else { :failed }
+  if passes { :passed } else { :failed }
 }
 
 fn main() -> u8 {
   // Apart from --help, only a schedule that passes exits with 0.
   claim if result == 0 { check returned :passed or cli.report called }
+
+  // Each limit is the one that the user gave for it.
+  claim before check(_, used, _) {
+    any cli.read<Options>(_) returned given {
+      used.max_step == given.max_step and used.min_wafer == given.min_wafer
+    }
+  }
 
   options = cli.read<Options>("keycheck", reject_repeats: true) catch e { return cli.report(e) }
   input = io.reader_or_stdin(options.file.path()).read_all() catch e {
