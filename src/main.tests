@@ -25,6 +25,7 @@ const unsound = """
   lock Store: Master, C, D
   """
 
+const example: [u8] = embed "../example.txt"
 const limits = "--max-step 4 --min-wafer 2"
 
 fn with_tool(scene: fn()) {
@@ -76,6 +77,18 @@ test "each finding is named, and the schedule fails" with scenarios {
 
       """
     expect run_command("unsound {limits}") == CommandResult { exit_code: 1, stdout: report }
+  })
+}
+
+test "the example gets the findings that README.md shows" with scenarios {
+  with_tool(() => {
+    findings = """
+      WRONG DOOR  key "Cleaner" (55263) opens "Front door"
+      STEEP CUT   key "Store" (37263) steps by 5 between pins 2 and 3 (the most is 4)
+      FAIL: 1 wrong door, 1 steep cut and 0 thin wafers in 4 keys and 4 locks
+      """
+    outcome = run_command("- {limits}", input: example)
+    expect outcome.exit_code == 1 and outcome.stdout.ends_with("\n\n{findings}\n")
   })
 }
 
