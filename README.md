@@ -59,6 +59,7 @@ For that schedule, and any limits:
 - Each lock's depths are just those of its intended keys, and each of those keys opens it.
 - Each combination that opens a lock is exactly one of intended, wrong and unlisted. The lock's three counts are the numbers of each kind, and its total is the number of them all.
 - The walk behind `--list` visits each of those combinations once, and nothing else, unless writing fails. The keys that are found for a combination are just those that are cut to it, each rightly marked as intended or wrong.
+- The limits that are used are the ones that were read from the command line, each in its own place. The printing code is given that schedule, those limits and all of their findings.
 - The check passes only a schedule that has none of those three faults, and fails only one that has some. It does neither if the reader refused the schedule, or if writing the report failed.
 - Once the command line is accepted, the tool exits with 0 only if the check passed.
 
@@ -67,7 +68,8 @@ The proofs start at the decoded text and the two limits, and stop at the values 
 ## What's only tested, or checked as it runs
 - Which names count as blank, and which count as the same, is tested. The proofs use the program's own answers to both.
 - That a well-formed schedule is accepted is tested, and so is the message for each kind of bad line. Generated schedules are also spoiled by one slip at a time, and each has to be refused.
+- That a run of digits is refused where it could be one cut is tested. The proofs count it as a complete entry.
 - Reading the command line and the file, printing the report, and the other exit codes are tested. So are the order of the findings, and that each is printed once.
 - The whole report, with and without `--list`, is compared with a slow model's. Its schedules have up to 8 pins, 10 keys and 6 locks, with depths over 9, lines in any order and names that are spelled in several ways.
-- That every key has one cut per pin, and that every lock names real keys, is checked again on each run before the schedule is used.
+- That every key has one cut per pin, and that every lock names real keys, is checked again on each run before the schedule is used. So is that a lock's depths are in order and have no repeats, which the proofs about wafers and combinations rely on.
 - A schedule of 4,097 keys and 4,097 locks is tested, as are a million combinations and 15,000 findings. Every key is tried in every lock, so 30,000 of each take about 5 seconds.
