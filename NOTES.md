@@ -1,12 +1,7 @@
 # Notes
 
 ## Open questions about the spec
-- **Does an unplanned combination fail a schedule?** Here it doesn't, unless a listed key is cut to it. Almost every master-keyed lock accepts some, so no schedule would pass. "Accounted for" is taken to mean that the report gives each lock's accepted depths, counts its combinations as intended, wrong or unlisted, and lists every one on request.
-- **Is a key that no lock names an incomplete entry?** Here it isn't, since that's how to check that a lost or retired key opens nothing. It's checked like any other key, and the report points it out.
-- **Are there depth limits besides the step and the wafer?** The spec gives no shallowest or deepest cut, so none is checked.
-- **Can one schedule mix locks with different numbers of pins?** Here it can't, since the spec doesn't say how a longer key sits in a shorter lock.
-- **Should the format guard against a schedule that's cut short?** Here it passes if what's left is well formed, as when a file loses its last lines, or a lock loses its last key. Likewise `10 5` cut to `10` reads as the cuts 1 and 0, in a two-pin schedule with no other two-digit cut. A required `end` line would catch a short file, and always requiring spaces would catch a lost cut, but existing schedules would have to change.
-- **Should names that only look alike be refused?** Here a Latin and a Cyrillic A are different names, as O and 0 are. If a schedule has a key of each name, a lock can list the wrong one and the report won't show it. Allowing only one alphabet in a schedule would stop the first, but would also refuse some honest schedules.
+None.
 
 ## Rules that must always hold
 1. Every listed key that opens a wrong door is named along with that door, and no key is accused of a door that it can't open or is meant to open.
@@ -15,8 +10,14 @@
 4. A lock is flagged wherever it would need a wafer thinner than my minimum, and nowhere else.
 5. A schedule with an unreadable or incomplete entry never passes.
 6. A readable schedule passes exactly when it has no wrong door, no step that's too large and no wafer that's too thin.
+7. When `--fill` exits with 0, the schedule that it printed passes the ordinary check under the same limits.
+8. Each filled key has its lowest safe bitting, and I'm told that a key has none only when that's true.
+9. `--fill` changes nothing that I wrote, except the `?` cuts.
 
 ## Other rules
+- A key that no lock names is complete. It's checked like any other key, and the report points it out.
+- The ordinary check has no shallowest or deepest cut.
+- All of a schedule's locks have the same number of pins.
 - Names match whatever their case, spacing and invisible characters, so `Grand Master` and `grand  master` are one key. A character that's drawn as a blank, such as blank braille, is a space. The Turkish ı and İ don't match I and i. A key and a lock can share a name.
 - A name needs a character that can be seen. One that has only zero-width spaces, blank fillers or bare accents counts as missing.
 - No name can have a colon, and a key's name can't have a comma.
@@ -29,3 +30,8 @@
 - A wafer's thickness is the difference between two neighboring depths that a lock accepts at one pin.
 - Only listed keys are held to the allowed step. An unlisted combination is counted even if it's too steep to cut.
 - Each bad line is reported once, for the first mistake that's found in it.
+- With `--fill`, a fault among the complete keys exits with 1 and prints no schedule, even if no key is open.
+- A lock whose keys are all still open accepts nothing until one of them is filled.
+- The cuts that I wrote in an open key count toward its safety, so `111??` has no safe bitting. Complete keys aren't held to the rules on worn keys, equal cuts and filing among themselves.
+- Two keys that are listed on just the same locks aren't each other's masters.
+- An open key's written cuts count when deciding whether a run could be one cut. So with two pins, `10 ?` means that `35` and `3?` need spaces.
