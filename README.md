@@ -29,7 +29,9 @@ This is example.txt:
 
 A schedule has one `pins` line, a `key` line with each key's cuts, and a `lock` line with the keys that are meant to open each lock, in any order. If a depth is over 9, put spaces between the cuts, as in `3 5 10 4 3`. A key also needs spaces if it could pass for one cut, as `12` could in a two-pin schedule where another key is `10 8`. A comment takes a whole line.
 
-If any line is unreadable or incomplete, each such line is reported and nothing is checked.
+If any line is unreadable or incomplete, each such line is reported and nothing is checked. Two mistakes can't be caught that way:
+- **A schedule that's cut short can pass,** if what's left is still well formed, as when a file loses its last lines or a lock loses its last key. Compare the numbers of keys and locks in the report's last line with what you expect.
+- **Look-alike letters make different names.** A Latin A and a Cyrillic А differ, as O and 0 do. If you have a key of each name, a lock can list the wrong one and still pass.
 
 ## The report
     ...
