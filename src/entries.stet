@@ -1,5 +1,6 @@
 // Reads a single line of a schedule, without regard to the others.
 import unicode
+import ./draft { Range }
 import ./grammar
 import ./names
 import ./schedule { Depth, PinCount }
@@ -28,6 +29,7 @@ pub type Mistake =
   | bad_cut(Text)
   | wrong_cut_count(found: Size, pins: PinCount)
   | unclear_cuts(Text)
+  | cuts_run_together
   | no_intended_keys
   | blank_in_key_list
   | unknown_key(Text)
@@ -48,6 +50,7 @@ pub fn Mistake.message(self) -> Text {
     :wrong_cut_count(found, pins) => "this key has {found.with_noun("cut", "cuts")}, but the locks have {pins.with_noun("pin", "pins")}"
     :unclear_cuts(digits) =>
       "\"{digits}\" could be one cut in this schedule, so put spaces between the cuts"
+    :cuts_run_together => "--fill may choose a depth over 9, so put spaces between the cuts"
     :no_intended_keys => "this lock has no keys"
     :blank_in_key_list => "a key's name is missing beside a comma"
     :unknown_key(name) => "there's no key named \"{name}\""
@@ -105,13 +108,33 @@ pub fn parse_pins(value: Str) -> PinCount {
   PinCount.of(number) else fail Mistake.bad_pin_count
 }
 
-fn parse_digit(char: Char) -> Depth { char.to_digit(10) else fail Mistake.bad_cut("{char}") }
-fn parse_depth(text: Str) -> Depth { text.parse_digits(10) else fail Mistake.bad_cut(text) }
+fn needs_spaces(fill: Range?) -> Bool { fill is some(range) and range.high > 9 }
 
-// The most digits in any cut of a bitting that has a number for each pin. It's none for any other.
-pub fn widest_cut(value: Str, pins: PinCount?) -> Size? {
+// These two return none for a `?`, which is only a cut if there's a range to fill it from.
+fn parse_digit(char: Char, fill: Range?) -> Depth? {
+  if char == '?' and fill is not none { return none }
+
+  depth: Depth = char.to_digit(10) else fail Mistake.bad_cut("{char}")
+  depth
+}
+
+fn parse_depth(word: Str, fill: Range?) -> Depth? {
+  if word == "?" and fill is not none { return none }
+  if needs_spaces(fill) and word.has('?') and word.bytes.all(byte => byte is '0'..='9' | '?') {
+    fail Mistake.cuts_run_together
+  }
+
+  depth: Depth = word.parse_digits(10) else fail Mistake.bad_cut(word)
+  depth
+}
+
+// The most digits in any cut of a bitting that has a word for each pin. It's none for any other.
+pub fn widest_cut(value: Str, pins: PinCount?, fill: Range?) -> Size? {
   words = unicode.words(value)
-  if pins != words.size or words.any(word => word.parse_digits(10) is none) { return none }
+  if pins != words.size { return none }
+  for word in words {
+    _ = parse_depth(word, fill) catch _ { return none }
+  }
 
   words.map(word => word.size).max()
 }
@@ -119,24 +142,36 @@ pub fn widest_cut(value: Str, pins: PinCount?) -> Size? {
 // A bitting is either a run of single digits, as in 13542, or numbers with spaces between them.
 // `pins` is none if the schedule doesn't say, and then the cuts can't be counted. `cut_width` is
 // the most digits that a cut has anywhere in the schedule.
-pub fn parse_cuts(value: Str, pins: PinCount?, cut_width: Size = 1) -> List<Depth> {
+pub fn parse_cuts(
+  value: Str,
+  pins: PinCount?,
+  cut_width: Size = 1,
+  fill: Range? = none,
+) -> List<Depth?> {
   claim if succeeds and pins is some(count) {
     result.size == count and grammar.spells_cuts(value, result)
+  }
+
+  claim if succeeds and fill is none {
+    every cut in result { cut is not none }
   }
 
   words = unicode.words(value)
   if words.is_empty() { fail Mistake.no_cuts }
 
   cuts = if words.size == 1 and pins != 1 {
-    words[0].char_list().map(digit => parse_digit(digit))
+    words[0].char_list().map(digit => parse_digit(digit, fill))
   } else {
-    words.map(word => parse_depth(word))
+    words.map(word => parse_depth(word, fill))
   }
+
+  is_run = words.size == 1 and cuts.size > 1
+  if is_run and needs_spaces(fill) { fail Mistake.cuts_run_together }
 
   if pins is some(count) and cuts.size != count { fail Mistake.wrong_cut_count(cuts.size, count) }
 
   // Where cuts can have two digits, 12 may be all that's left of 12 8.
-  if words.size == 1 and 1 < cuts.size <= cut_width { fail Mistake.unclear_cuts(words[0]) }
+  if is_run and cuts.size <= cut_width { fail Mistake.unclear_cuts(words[0]) }
   cuts
 }
 

@@ -1,7 +1,8 @@
 // What a schedule's text says, for the reader's claims. Nothing here may call the parser.
 import unicode
+import ./draft { Draft, DraftKey }
 import ./names
-import ./schedule { Depth, Key, Lock, Schedule }
+import ./schedule { Depth, Lock }
 
 // A proof's text can be too long for real code to handle, and then these two give none.
 spec fn words_of(text: Str) -> List<Str>? {
@@ -34,15 +35,23 @@ pub spec fn value_of(line: Str) -> Str {
   if line.size <= Size.max_items() { unicode.trim(line.cut(':').1 else "") } else { "" }
 }
 
-// Whether the value is these cuts, as a run of single digits or as one number to a word.
-pub spec fn spells_cuts(value: Str, cuts: [Depth]) -> Bool {
+// Whether the value is these cuts, as a run of single digits or as one number to a word. An
+// open cut is a `?`.
+pub spec fn spells_cuts(value: Str, cuts: [Depth?]) -> Bool {
   words = words_of(value) else return false
   if words.size == 1 and cuts.size > 1 {
     digits = utf8_chars(words[0])
-    digits.size == cuts.size
-      and every i in 0..cuts.size { cuts[i] <= 9 and digits[i] == '0' + cuts[i] }
+    digits.size == cuts.size and every i in 0..cuts.size {
+      if cuts[i] is some(depth) {
+        depth <= 9 and digits[i] == '0' + depth
+      } else {
+        digits[i] == '?'
+      }
+    }
   } else {
-    words.size == cuts.size and every i in 0..cuts.size { words[i].parse_digits(10) == cuts[i] }
+    words.size == cuts.size and every i in 0..cuts.size {
+      if cuts[i] is some(depth) { words[i].parse_digits(10) == depth } else { words[i] == "?" }
+    }
   }
 }
 
@@ -55,17 +64,17 @@ pub spec fn spells_names(value: Str, key_names: [Text]) -> Bool {
 }
 
 // Whether the value names just the `intended` keys out of `keys`, and each of them once.
-pub spec fn spells_keys(value: Str, intended: Set<Size>, keys: [Key]) -> Bool {
+pub spec fn spells_keys(value: Str, intended: Set<Size>, keys: [DraftKey]) -> Bool {
   any listed: List<Text> {
     spells_names(value, listed) and picks_keys(listed, intended, keys)
   }
 }
 
-spec fn is_named(key: Key, name: Text) -> Bool {
+spec fn is_named(key: DraftKey, name: Text) -> Bool {
   identity_of(name) is some(identity) and identity_of(key.name) == identity
 }
 
-spec fn picks_keys(listed: [Text], intended: Set<Size>, keys: [Key]) -> Bool {
+spec fn picks_keys(listed: [Text], intended: Set<Size>, keys: [DraftKey]) -> Bool {
   listed.size == intended.size
     and (every key in intended {
       key < keys.size and any name in listed { is_named(keys[key], name) }
@@ -93,27 +102,29 @@ pub spec fn gives_pins(line: Str, pins: Int) -> Bool {
   has_head(line, "pins", "") and value_of(line).parse_digits(10) == pins
 }
 
-pub spec fn gives_key(line: Str, key: Key) -> Bool {
+pub spec fn gives_key(line: Str, key: DraftKey) -> Bool {
   has_head(line, "key", key.name) and spells_cuts(value_of(line), key.cuts)
 }
 
-pub spec fn gives_lock(line: Str, lock: Lock, keys: [Key]) -> Bool {
+pub spec fn gives_lock(line: Str, lock: Lock, keys: [DraftKey]) -> Bool {
   has_head(line, "lock", lock.name) and spells_keys(value_of(line), lock.intended, keys)
 }
 
+pub spec fn is_on_its_line(key: DraftKey, lines: [Str]) -> Bool {
+  1 <= key.line <= lines.size and gives_key(lines[key.line - 1], key)
+}
+
 // Whether all of the schedule comes from the lines.
-pub spec fn adds_nothing(schedule: Schedule, lines: [Str]) -> Bool {
+pub spec fn adds_nothing(schedule: Draft, lines: [Str]) -> Bool {
   (any line in lines { gives_pins(line, schedule.pins) })
-    and (every key in schedule.keys {
-      any line in lines { gives_key(line, key) }
-    })
+    and (every key in schedule.keys { is_on_its_line(key, lines) })
     and every lock in schedule.locks {
       any line in lines { gives_lock(line, lock, schedule.keys) }
     }
 }
 
 // Whether the line is a blank, a comment, or a complete entry that's in the schedule.
-pub spec fn is_covered(line: Str, schedule: Schedule) -> Bool {
+pub spec fn is_covered(line: Str, schedule: Draft) -> Bool {
   is_ignored(line)
     or gives_pins(line, schedule.pins)
     or (any key in schedule.keys { gives_key(line, key) })
@@ -121,7 +132,7 @@ pub spec fn is_covered(line: Str, schedule: Schedule) -> Bool {
 }
 
 // Whether each key and lock has a name that can be seen, and that no other of its kind has.
-pub spec fn has_clear_names(schedule: Schedule) -> Bool {
+pub spec fn has_clear_names(schedule: Draft) -> Bool {
   (every at, key in schedule.keys {
     not names.is_blank(key.name) and every other in 0..at {
       identity_of(schedule.keys[other].name) != identity_of(key.name)

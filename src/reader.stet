@@ -1,6 +1,7 @@
 // Reads a whole schedule, or says what's wrong with each line that it can't use.
 part proofs/reader
 
+import ./draft { Draft, DraftKey, Range }
 import ./entries { Entry, Kind, Mistake }
 import ./grammar
 import ./names
@@ -79,19 +80,19 @@ fn read_entry(line: Str) -> Entry? {
 fn parse_each<T>(
   lines: [Line],
   edit problems: List<Problem>,
-  parse: fn(Entry) -> T fails Mistake,
+  parse: fn(Line) -> T fails Mistake,
 ) -> List<T> {
   claim result.size <= lines.size
   claim result.size + problems.size == lines.size + old problems.size
   claim if result.size == lines.size {
     every at in 0..lines.size {
-      parse(lines[at].entry) returns item and identical(item, result[at])
+      parse(lines[at]) returns item and identical(item, result[at])
     }
   }
 
   var items = List<T>()
   for line in lines {
-    item = parse(line.entry) catch mistake {
+    item = parse(line) catch mistake {
       problems.push(Problem { line: line.number, mistake })
       continue
     }
@@ -142,7 +143,8 @@ fn index_by_name(key_lines: [Line]) -> Map<Text, Size> {
   indexes
 }
 
-pub fn read_schedule(text: Str) -> Schedule {
+// A cut can only be open if there's a range to `fill` it from.
+pub fn read_draft(text: Str, fill: Range?) -> Draft {
   // No line is skipped: apart from blanks and comments, each one is the pins, a key or a lock.
   claim if succeeds {
     count_entries(text.lines()) == 1 + result.keys.size + result.locks.size
@@ -161,6 +163,9 @@ pub fn read_schedule(text: Str) -> Schedule {
   }
 
   claim if succeeds { grammar.has_clear_names(result) }
+  claim if succeeds and fill is none {
+    every key in result.keys { not key.cuts.has(none) }
+  }
 
   var problems = List<Problem>()
   lines = read_lines(text.lines(), edit problems)
@@ -168,16 +173,18 @@ pub fn read_schedule(text: Str) -> Schedule {
   key_lines = lines.filter(line => line.entry.kind == :key)
   lock_lines = lines.filter(line => line.entry.kind == :lock)
 
-  pin_counts = parse_each(pins_lines, edit problems, entry => entries.parse_pins(entry.value))
-  widths = key_lines.filter_map(line => entries.widest_cut(line.entry.value, pin_counts.first()))
+  pin_counts = parse_each(pins_lines, edit problems, line => entries.parse_pins(line.entry.value))
+  widths =
+    key_lines.filter_map(line => entries.widest_cut(line.entry.value, pin_counts.first(), fill))
   cut_width = widths.max() else 1
-  keys = parse_each(key_lines, edit problems, entry => Key {
-    name: entry.name,
-    cuts: entries.parse_cuts(entry.value, pin_counts.first(), cut_width),
+  keys = parse_each(key_lines, edit problems, line => DraftKey {
+    name: line.entry.name,
+    line: line.number,
+    cuts: entries.parse_cuts(line.entry.value, pin_counts.first(), cut_width, fill),
   })
 
   key_indexes = index_by_name(key_lines)
-  locks = parse_each(lock_lines, edit problems, entry => parse_lock(entry, key_indexes))
+  locks = parse_each(lock_lines, edit problems, line => parse_lock(line.entry, key_indexes))
 
   problems.sort_by(problem => problem.line else 0)
   if pins_lines.is_empty() {
@@ -203,6 +210,21 @@ pub fn read_schedule(text: Str) -> Schedule {
   prove grammar.gives_pins(text.lines()[pins_lines[0].number - 1], pins)
   proof keys_are_as_written(text.lines(), lines, keys)
   proof locks_are_as_written(text.lines(), lines, key_indexes, keys, locks)
-  proof names_are_clear(text.lines(), lines, Schedule { pins, keys, locks })
-  Schedule { pins, keys, locks }
+  proof names_are_clear(text.lines(), lines, Draft { pins, keys, locks })
+  Draft { pins, keys, locks }
+}
+
+// Reads a schedule in which every cut is given.
+pub fn read_schedule(text: Str) -> Schedule {
+  // It's just what was read, so all of read_draft's claims hold for it.
+  claim if succeeds {
+    any read_draft(given, _) returned written { given == text and written.is_same_as(result) }
+  }
+
+  Draft { pins, keys, locks } = take read_draft(text, none)
+  Schedule {
+    pins,
+    keys: keys.map(key => Key { name: key.name, cuts: key.bitting() else panic("no cut is open") }),
+    locks,
+  }
 }

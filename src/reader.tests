@@ -1,6 +1,6 @@
 // The problems that the text is refused for, as "line: message".
-fn problems_in(text: Str) -> List<Text> {
-  _ = read_schedule(text) catch unreadable {
+fn problems_in(text: Str, fill: Range? = none) -> List<Text> {
+  _ = read_draft(text, fill) catch unreadable {
     return unreadable.problems.map(problem => "{problem.line else 0}: {problem.mistake.message()}")
   }
 
@@ -91,4 +91,42 @@ test "every bad line is reported in order, and a bad key isn't held against its 
     `3: can't read "?" as a depth`,
     "4: the number of pins has to be a whole number, 1 or more",
   ]
+}
+
+const digits = Range { low: 0, high: 9 }
+
+test "with a range to fill from, any cut can be open" {
+  expect read_draft("pins: 3\n\nkey A?: 1??\nkey B: ? 10  ?\nlock D: A?", digits).keys == [
+    DraftKey { name: "A?", line: 3, cuts: [1, none, none] },
+    DraftKey { name: "B", line: 4, cuts: [none, 10, none] },
+  ]
+  expect read_draft("pins: 1\nkey A: ?\nlock D: A", digits).keys[0].cuts == [none]
+}
+
+test "a ? is one whole cut, and only in a key" {
+  for (lines, problem) in [
+    ("pins: 3\nkey A: 1?", "2: this key has 2 cuts, but the locks have 3 pins"),
+    ("pins: 2\nkey A: 1? 2", `2: can't read "1?" as a depth`),
+    ("pins: 1\nkey A: ??", `2: can't read "??" as a depth`),
+    ("pins: ?\nkey A: 1", "1: the number of pins has to be a whole number, 1 or more"),
+  ] {
+    expect problems_in("{lines}\nlock D: A", digits) == [problem]
+  }
+}
+
+test "a range that goes over 9 needs spaces in every key" {
+  wide = Range { low: 0, high: 10 }
+  text = "pins: 3\nkey A: {each("898", "8??", "8910", "10 ??")}\nlock D: A"
+  expect problems_in(text, wide)
+    == ["2: --fill may choose a depth over 9, so put spaces between the cuts"]
+  expect problems_in("pins: 1\nkey A: 12\nkey B: ?\nlock D: A", wide).is_empty()
+}
+
+// Otherwise the ordinary check would refuse the schedule once it's filled.
+test "a run is refused if an open key has a cut that's as long" {
+  run = each("35", "3?")
+  text = "pins: 2\nkey A: {run}\nkey B: 10 ?\nlock D: A"
+  expect problems_in(text, digits)
+    == ["2: \"{run}\" could be one cut in this schedule, so put spaces between the cuts"]
+  expect not problems_in(text).any(problem => problem.contains("could be one cut"))
 }

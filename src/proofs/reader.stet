@@ -39,7 +39,7 @@ proof fn lookup_finds_keys(
   value: Text,
   key_indexes: Map<Text, Size>,
   intended: Set<Size>,
-  keys: [Key],
+  keys: [DraftKey],
 ) {
   require looks_up(value, key_indexes, intended)
   require every name, index in key_indexes {
@@ -63,9 +63,10 @@ proof fn kinds_add_up(lines: [Line]) {
       + lines.filter(line => line.entry.kind == :lock).size
 }
 
-spec fn keys_match(key_lines: [Line], keys: [Key]) -> Bool {
+spec fn keys_match(key_lines: [Line], keys: [DraftKey]) -> Bool {
   keys.size == key_lines.size and every at in 0..keys.size {
     keys[at].name == key_lines[at].entry.name
+      and keys[at].line == key_lines[at].number
       and grammar.spells_cuts(key_lines[at].entry.value, keys[at].cuts)
   }
 }
@@ -77,15 +78,13 @@ spec fn locks_match(lock_lines: [Line], key_indexes: Map<Text, Size>, locks: [Lo
   }
 }
 
-proof fn keys_are_as_written(source: [Str], lines: [Line], keys: [Key]) {
+proof fn keys_are_as_written(source: [Str], lines: [Line], keys: [DraftKey]) {
   spec key_lines = lines.filter(line => line.entry.kind == :key)
 
   require every line in lines { line.is_in(source) }
   require keys_match(key_lines, keys)
 
-  claim every key in keys {
-    any line in source { grammar.gives_key(line, key) }
-  }
+  claim every key in keys { grammar.is_on_its_line(key, source) }
 
   claim every line in lines {
     if line.entry.kind == :key {
@@ -98,7 +97,7 @@ proof fn locks_are_as_written(
   source: [Str],
   lines: [Line],
   key_indexes: Map<Text, Size>,
-  keys: [Key],
+  keys: [DraftKey],
   locks: [Lock],
 ) {
   spec lock_lines = lines.filter(line => line.entry.kind == :lock)
@@ -126,7 +125,7 @@ proof fn locks_are_as_written(
   }
 }
 
-proof fn names_are_clear(source: [Str], lines: [Line], schedule: Schedule) {
+proof fn names_are_clear(source: [Str], lines: [Line], schedule: Draft) {
   spec key_lines = lines.filter(line => line.entry.kind == :key)
   spec lock_lines = lines.filter(line => line.entry.kind == :lock)
 
