@@ -1,8 +1,23 @@
 // A schedule as it's written, in which some cuts may be left for --fill to choose.
-import ./schedule { Depth, Lock, PinCount, Schedule }
+import ./schedule { Depth, Key, Lock, PinCount, Schedule }
 
 // The depths that an open cut may be given.
 pub data Range { low: Depth, high: Depth } where low <= high
+
+pub Range is Shown {
+  fn text(self) -> Text { "{@low}-{@high}" }
+}
+
+pub Range is FromText {
+  misfit = "must be two whole numbers with the lower one first, as in 0-9"
+
+  fn read(text: Str) -> Range? {
+    (first, second) = text.cut('-')
+    low = try first.parse_digits(10)
+    high = try (try second).parse_digits(10)
+    if low <= high { Range { low, high } } else { none }
+  }
+}
 
 // A cut is none where the key's line has a `?`. Lines are numbered from 1.
 pub data DraftKey { name: Text, line: Int, cuts: List<Depth?> }
@@ -29,4 +44,26 @@ pub fn DraftKey.bitting(self) -> List<Depth>? {
   var bitting = List<Depth>()
   for cut in @cuts { bitting.push(try cut) }
   bitting
+}
+
+// The schedule without its open keys, or the locks that have no others.
+pub fn Draft.complete_part(self) -> Schedule {
+  var keys = List<Key>(), new_indexes = Map<Size, Size>()
+  for index, key in @keys {
+    cuts = key.bitting() else continue
+    new_indexes[index] = keys.size
+    keys.push(Key { name: key.name, cuts })
+  }
+
+  var locks = List<Lock>()
+  for lock in @locks {
+    var intended = Set<Size>()
+    for key in lock.intended {
+      if new_indexes.get(key) is some(index) { _ = intended.add(index) }
+    }
+
+    if intended.size > 0 { locks.push(Lock { name: lock.name, intended }) }
+  }
+
+  Schedule { pins: @pins, keys, locks }
 }

@@ -1,10 +1,14 @@
-// keycheck FILE --max-step N --min-wafer N
+// keycheck FILE --max-step N --min-wafer N [--list | --fill LOW-HIGH]
 import cli
 import io
 import system
+import unix { Stderr }
 import ./audit { Audit }
+import ./draft { Range }
+import ./fill { Filling }
 import ./reader
 import ./report
+import ./rewrite
 import ./schedule { Depth, Limits }
 
 // Checks a master key schedule for keys that open the wrong doors, steep cuts and thin wafers.
@@ -15,9 +19,10 @@ data Options {
   max_step: Depth,   // the most that a key's neighboring cuts may differ by
   min_wafer: Depth,  // the thinnest master wafer allowed, in depths
   list: Bool,        // list every combination that each lock accepts
-}
+  fill: Range?,      // print the schedule with each ? cut replaced by a safe depth in this range
+} where not list or fill is none, "--fill can't be used with --list"
 
-Options is cli.Cli { file as "FILE" }
+Options is cli.Cli { file as "FILE", fill as "--fill LOW-HIGH" }
 
 table Outcome | exit_code: u8 {
   passed      | 0
@@ -78,9 +83,46 @@ fn check(text: Str, limits: Limits, lists_combinations: Bool) -> Outcome {
   if passes { :passed } else { :failed }
 }
 
+// Keys will be cut from the very text that --fill prints, so that gets the ordinary check too.
+fn passes_check(text: Str, limits: Limits) -> Bool {
+  schedule = reader.read_schedule(text) catch _ { return false }
+  Audit.of(schedule, limits).passes()
+}
+
+fn fill_in(text: Str, range: Range, limits: Limits) -> Outcome {
+  written = reader.read_draft(text, range) catch unreadable {
+    print_problems(unreadable.problems)
+    return :unreadable
+  }
+
+  complete = written.complete_part()
+  audit = Audit.of(complete, limits)
+  if not audit.passes() {
+    report.write_faults(complete, limits, audit, bytes => { _ = Stderr.write(bytes) })
+    return :failed
+  }
+
+  filling = Filling.of(written, range, limits)
+  filled = rewrite.filled_text(text, written, filling.bittings)
+  if filling.stuck is none and not passes_check(filled, limits) {
+    panic("the filled schedule doesn't pass the check")
+  }
+
+  io.with_stdout(add => add(filled)) catch e {
+    print_error("the filled schedule is incomplete: {e}")
+    return :report_lost
+  }
+
+  key = filling.stuck else return :passed
+  print_error("no safe bitting for key \"{written.keys[key].name}\"")
+  :failed
+}
+
 fn main() -> u8 {
   // Apart from --help, only a schedule that passes exits with 0.
-  claim if result == 0 { check returned :passed or cli.report called }
+  claim if result == 0 {
+    check returned :passed or fill_in returned :passed or cli.report called
+  }
 
   // Each limit is the one that the user gave for it.
   claim before check(_, used, _) {
@@ -96,5 +138,7 @@ fn main() -> u8 {
   }
 
   limits = Limits { max_step: options.max_step, min_wafer: options.min_wafer }
-  check(input.utf8_lossy(), limits, options.list).exit_code
+  text = input.utf8_lossy()
+  if options.fill is some(range) { return fill_in(text, range, limits).exit_code }
+  check(text, limits, options.list).exit_code
 }

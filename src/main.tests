@@ -1,6 +1,7 @@
 // These tests run the real main on a simulated machine.
 import random
 import server/scenarios { CommandResult, run_command, start_command }
+import ./fill_model { Plan }
 import ./model { Building }
 import ./untidy { Slip }
 
@@ -245,6 +246,155 @@ test "a sound schedule is refused if any one of its entries is cut short" with s
         outcome = run_command("- {limits}", input: input)
         expect outcome.exit_code == 2 and outcome.stdout == ""
       }
+    }
+  })
+}
+
+// Expects --fill to turn `schedule` into the same text with these lines in place of its open keys.
+fn expect_fill(options: Str, schedule: Str, changes: [(Str, Str)], stuck_at: Str? = none) {
+  var stdout = Text(schedule)
+  for (open, filled) in changes { stdout = stdout.replace(open, filled) }
+
+  expected = if stuck_at is some(name) {
+    CommandResult { exit_code: 1, stdout, stderr: "keycheck: no safe bitting for key \"{name}\"\n" }
+  } else {
+    CommandResult { stdout }
+  }
+
+  expect run_command("- --min-wafer 2 {options}", input: schedule) == expected
+}
+
+const shop = """
+  # Who cleans on Fridays?
+  pins: 5
+
+  key Master: 35243
+  key Office: 55443
+  key Store: 37263
+  key Cleaner: 5????
+
+  lock Office: Master, Office
+  lock Store room: Master, Store
+  lock Front door: Master, Office, Store
+  lock Closet: Master, Cleaner
+
+  """
+
+test "--fill prints the schedule with its open cuts chosen" with scenarios {
+  with_tool(() => {
+    expect_fill("--max-step 5 --fill 1-7", shop, [("5????", "51211")])
+    expect_fill("--max-step 4 --fill 1-7", sound, [])
+
+    floor = """
+      pins: 4
+      key GM: 3524
+      key Floor: 5724
+      key Lost: 5706
+      key A1: 57??
+      key A2: 57??
+      key A3?: 5 7  ? ?
+      lock Room 1: GM, Floor, A1
+      lock Room 2: GM, Floor, A2
+      lock Room 3: GM, Floor, A3?
+      lock Hall: GM, Floor, A1, A2, A3?
+      lock Roof: GM
+
+      """
+    rooms = [("A1: 57??", "A1: 5726"), ("A2: 57??", "A2: 5728"), ("5 7  ? ?", "5 7  4 0")]
+    expect_fill("--max-step 7 --fill 0-9", floor, rooms)
+
+    suite = "pins: 3\nkey A: ???\nkey B: 535\nkey M: ???\nlock One: M, A\nlock Two: M, B\n"
+    expect_fill("--max-step 4 --fill 3-7", suite, [("A: ???", "A: 337"), ("M: ???", "M: 335")])
+
+    deep =
+      "pins: 3\r\nkey M: 8 9 8\r\nkey A: ? ? ?\r\nkey B: ? ? 8\r\nlock One: M, A\r\nlock Two: M, B"
+    expect_fill("--max-step 4 --fill 8-12", deep, [("? ? ?", "8 9 10"), ("? ? 8", "8 11 8")])
+  })
+}
+
+test "--fill stops at a key that has no safe bitting" with scenarios {
+  with_tool(() => {
+    schedule = """
+      pins: 3
+      key M: 135
+      key A: 1?5
+      key B: 1?5
+      key Cellar: 1?5
+      key D: ???
+      lock One: M, A
+      lock Two: M, B
+      lock Three: M, Cellar
+      lock Four: M, D
+
+      """
+    changes = [("A: 1?5", "A: 155"), ("B: 1?5", "B: 175")]
+    expect_fill("--max-step 6 --fill 1-7", schedule, changes, stuck_at: "Cellar")
+  })
+}
+
+test "--fill gives the complete keys' faults in place of a schedule" with scenarios {
+  with_tool(() => {
+    input = shop.replace("5????", "55263").replace("key Store", "key New: ?????\nkey Store")
+    stderr = "WRONG DOOR  key \"Cleaner\" (55263) opens \"Front door\"\n"
+    expect run_command("- --max-step 5 --min-wafer 2 --fill 1-7", input: "{input}lock Shed: New\n")
+      == CommandResult { exit_code: 1, stderr }
+
+    report = run_command("unsound {limits}").stdout.lines()
+    faults = report.filter(line => ["WRONG", "STEEP", "THIN"].any(word => line.starts_with(word)))
+    open = each("", "key New: ???\nlock Shed: New\n")
+    expect run_command("- {limits} --fill 1-7", input: open + unsound)
+      == CommandResult { exit_code: 1, stderr: faults.join("\n") + "\n" }
+  })
+}
+
+test "a ? is unreadable without --fill, and so is a run if the range goes over 9" with scenarios {
+  with_tool(() => {
+    for (options, input, message) in [
+      ("", shop, `line 7: can't read "?" as a depth`),
+      ("--fill 8-12", "pins: 3\nkey M: 898\nkey A: ? ? ?\nlock One: M, A\n", "put spaces between"),
+    ] {
+      outcome = run_command("- {limits} {options}", input: input)
+      expect outcome.exit_code == 2 and outcome.stdout == "" and outcome.stderr.contains(message)
+    }
+  })
+}
+
+test "--fill needs one range of whole numbers, and can't go with --list" with scenarios {
+  with_tool(() => {
+    for range in [
+      "", "5", "7-1", "1-", "-7", "-1-7", "1--7", "+1-7", "1-7-9", "1.5-7", "a-z", "1-7 --list",
+      "1-7 --fill 1-7",
+    ] {
+      outcome = run_command("sound {limits} --fill {range}")
+      expect outcome.exit_code == 2 and outcome.stdout == "" and outcome.stderr.contains("--fill")
+    }
+
+    expect run_command("sound {limits} --fill 4-4").exit_code == 0
+  })
+}
+
+test "a reader that goes away ends --fill with 141" with scenarios {
+  with_tool(() => {
+    process = start_command("sound {limits} --fill 1-7")
+    process.close_output()
+    expect process.wait_for_exit(1m) == 141
+  })
+}
+
+test "--fill matches a model, and what it fills in passes the check" (seed: u64) with scenarios {
+  set_time_limit(120s)
+  var plan = Plan.from_seed(seed)
+  options = "- --max-step {plan.max_step} --min-wafer {plan.min_wafer}"
+  with_tool(() => {
+    outcome = run_command("{options} --fill {plan.low}-{plan.high}", input: plan.text())
+    if plan.has_fault() {
+      expect outcome.exit_code == 1 and outcome.stdout == "" and outcome.stderr != ""
+    } else if plan.fill() is some(key) {
+      stderr = "keycheck: no safe bitting for key \"K{key}\"\n"
+      expect outcome == CommandResult { exit_code: 1, stdout: plan.text(), stderr }
+    } else {
+      expect outcome == CommandResult { stdout: plan.text() }
+      expect run_command(options, input: outcome.stdout).exit_code == 0
     }
   })
 }

@@ -20,11 +20,15 @@ pub fn write(
     write_lock(schedule, lock, lock_audit, lists_combinations, add)
   }
 
+  write_faults(schedule, limits, audit, add)
+  write_idle_keys(schedule, add)
+  add("{verdict(schedule, audit)}\n")
+}
+
+pub fn write_faults<E>(schedule: Schedule, limits: Limits, audit: Audit, add: fn([u8]) fails E) {
   write_wrong_doors(schedule, audit, add)
   write_steep_cuts(schedule, limits, audit, add)
   write_thin_wafers(schedule, limits, audit, add)
-  write_idle_keys(schedule, add)
-  add("{verdict(schedule, audit)}\n")
 }
 
 // Writes a bitting in a form that a schedule accepts.
@@ -79,7 +83,7 @@ fn write_lock(
   add("\n")
 }
 
-fn write_wrong_doors(schedule: Schedule, audit: Audit, add: fn([u8]) fails io.Error) {
+fn write_wrong_doors<E>(schedule: Schedule, audit: Audit, add: fn([u8]) fails E) {
   for index, lock in schedule.locks {
     for key in audit.locks[index].wrong_keys {
       add("WRONG DOOR  {key_label(schedule, key)} opens \"{lock.name}\"\n")
@@ -87,12 +91,7 @@ fn write_wrong_doors(schedule: Schedule, audit: Audit, add: fn([u8]) fails io.Er
   }
 }
 
-fn write_steep_cuts(
-  schedule: Schedule,
-  limits: Limits,
-  audit: Audit,
-  add: fn([u8]) fails io.Error,
-) {
+fn write_steep_cuts<E>(schedule: Schedule, limits: Limits, audit: Audit, add: fn([u8]) fails E) {
   for index, key in schedule.keys {
     for position in audit.keys[index].steep_after {
       step = (key.cuts[position + 1] - key.cuts[position]).abs()
@@ -102,12 +101,7 @@ fn write_steep_cuts(
   }
 }
 
-fn write_thin_wafers(
-  schedule: Schedule,
-  limits: Limits,
-  audit: Audit,
-  add: fn([u8]) fails io.Error,
-) {
+fn write_thin_wafers<E>(schedule: Schedule, limits: Limits, audit: Audit, add: fn([u8]) fails E) {
   for index, lock in schedule.locks {
     for wafer in audit.locks[index].thin_wafers {
       add("THIN WAFER  lock \"{lock.name}\" needs a wafer of {wafer.thickness()}")

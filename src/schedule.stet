@@ -10,8 +10,7 @@ pub data Key { name: Text, cuts: List<Depth> }
 pub data Lock { name: Text, intended: Set<Size> } where intended.size > 0
 
 pub data Schedule { pins: PinCount, keys: List<Key>, locks: List<Lock> }
-  where locks.size > 0,
-    every key in keys { key.cuts.size == pins },
+  where every key in keys { key.cuts.size == pins },
     every lock in locks {
       every key in lock.intended { key < keys.size }
     }

@@ -29,6 +29,17 @@ code=0
 check schedule > /dev/full 2> err || code=$?
 [ "$code" = 3 ] || { echo "expected exit code 3 on a full disk, but got $code"; exit 1; }
 
+# Nor must a filled schedule, whether or not every key got a bitting.
+printf '\357\273\277pins: 2\r\nkey Master: 11\r\nkey A: ??\r\nlock Office: Master, A' > open
+for range in 1-7 1-1; do
+  code=0
+  check open --fill $range > /dev/full 2> err || code=$?
+  [ "$code" = 3 ] || { echo "expected exit code 3 on a full disk, but got $code"; exit 1; }
+done
+
+expect_exit 0 check open --fill 1-7
+sed 's/??/13/' open | cmp - out
+
 echo 'key B: 13' >> schedule
 expect_exit 1 check - < schedule
 expect_text out 'WRONG DOOR  key "B" (13) opens "Office"'
