@@ -1,7 +1,8 @@
 // Turns the rules for a safe bitting into a search.
 import ./draft { Draft, Range }
+import ./hazards { Hazard, Zone }
 import ./schedule { Depth, Limits, Lock }
-import ./search { Hazard, Pin, Search, Zone }
+import ./search { Pin, Search }
 
 // Each key's cuts, or none while it's open.
 pub type Bittings = List<List<Depth>?>
@@ -31,17 +32,13 @@ fn depths_at(lock: Lock, bittings: Bittings, pin: Size) -> List<Depth> {
 }
 
 // The bittings that open a lock.
-fn opening(chambers: [List<Depth>]) -> Hazard {
-  Hazard { zones: chambers.map(depths => Zone.among(depths)) }
-}
+fn opening(chambers: [List<Depth>]) -> Hazard { chambers.map(depths => Zone.among(depths)) }
 
 // The bittings that, if they were added to a lock, would make it open for the other key.
 fn letting_in(other: [Depth], chambers: [List<Depth>]) -> Hazard {
-  Hazard {
-    zones: List.filled_by(other.size, pin => {
-      if chambers[pin].has(other[pin]) { Zone.at_least(0) } else { Zone.near(other[pin], 1) }
-    }),
-  }
+  List.filled_by(other.size, pin => {
+    if chambers[pin].has(other[pin]) { Zone.at_least(0) } else { Zone.near(other[pin], 1) }
+  })
 }
 
 // The bittings that would make a wrong door of this lock.
@@ -66,16 +63,10 @@ fn key_hazards(
   own_locks: Set<Size>,
   min_wafer: Depth,
 ) -> List<Hazard> {
-  var hazards: List<Hazard> = [
-    Hazard { zones: other.map(cut => Zone.near(cut, max(min_wafer, 1))) },
-  ]
-  if is_master(other_locks, own_locks) {
-    hazards.push(Hazard { zones: other.map(cut => Zone.at_most(cut)) })
-  }
+  var hazards: List<Hazard> = [other.map(cut => Zone.near(cut, max(min_wafer, 1)))]
+  if is_master(other_locks, own_locks) { hazards.push(other.map(cut => Zone.at_most(cut))) }
 
-  if is_master(own_locks, other_locks) {
-    hazards.push(Hazard { zones: other.map(cut => Zone.at_least(cut)) })
-  }
+  if is_master(own_locks, other_locks) { hazards.push(other.map(cut => Zone.at_least(cut))) }
 
   hazards
 }

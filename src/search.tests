@@ -41,7 +41,7 @@ test "a hazard is left at the last pin that can get out of it" {
     (Zone.at_least(0), "6 2"),
     (Zone.at_most(8), "5 9"),
   ] {
-    expect found(open_pins(2, 0, 9), 4, [Hazard { zones: [:at_most(5), zone] }]) == cuts
+    expect found(open_pins(2, 0, 9), 4, [[:at_most(5), zone]]) == cuts
   }
 }
 
@@ -54,7 +54,7 @@ test "the widest range is no slower, and doesn't overflow" {
   expect found([Pin { low: deepest, high: deepest, stacked: [deepest - 1] }], 1) == "none"
 
   zone = each(Zone.at_least(0), Zone.at_most(deepest), Zone.near(1, deepest))
-  expect found(wide, deepest, [Hazard { zones: [zone, zone, zone] }]) == "none"
+  expect found(wide, deepest, [[zone, zone, zone]]) == "none"
 }
 
 test "a long key is quick, even if only its last pins rule it out" {
