@@ -1,12 +1,13 @@
 # keycheck
 
-Checks a master key schedule before any key is cut. It names each key that opens a wrong door, each key whose neighboring cuts are too far apart, and each lock that needs too thin a master wafer. It also accounts for every combination that each lock accepts.
+Checks a master key schedule before any key is cut. It names each key that opens a wrong door, each key whose neighboring cuts are too far apart, and each lock that needs too thin a master wafer. It also accounts for every combination that each lock accepts, and can choose safe cuts for new keys.
 
     stet build
     tmp/main example.txt --max-step 4 --min-wafer 2
 
 - `--max-step` is the most that neighboring cuts may differ by, and `--min-wafer` is the thinnest wafer allowed. Both are required, and are counted in depths. A value exactly at a limit is allowed.
 - `--list` also prints every combination of each lock.
+- `--fill LOW-HIGH` prints the schedule with its open cuts chosen, in place of the report. See "Choosing cuts".
 - `-` in place of the file reads standard input.
 
 It exits with 0 if the schedule passes, 1 if it fails, 2 if the schedule or the command line is unreadable or incomplete, and 3 if the report couldn't be written. If its output is a pipe that's closed early, as by `| head`, it exits with 141.
@@ -48,6 +49,56 @@ If any line is unreadable or incomplete, each such line is reported and nothing 
     FAIL: 1 wrong door, 1 steep cut and 0 thin wafers in 4 keys and 4 locks
 
 `depths` shows what the lock accepts at each pin, with brackets where it has wafers. Any choice of one depth per pin opens it. Each such combination is *wrong* if a listed key that shouldn't open the lock is cut to it, *intended* if only the lock's own keys are, and otherwise *unlisted*. Unlisted combinations don't fail a schedule, but a key that's cut to one later will open that door.
+
+## Choosing cuts
+With `--fill LOW-HIGH`, any of a key's cuts may be `?`, as in `35???` or `3 5 ? ? ?`. Such a key is *open*. The tool prints your schedule with each such `?` replaced by a depth from LOW to HIGH. Every other byte stays, even a cut that's outside that range. If HIGH is over 9, every key needs spaces between its cuts. `--fill` can't be used with `--list`.
+
+    tmp/main plan.txt --max-step 5 --min-wafer 2 --fill 1-7 > filled.txt
+
+Send the output to a new file, since the shell would empty plan.txt before it's read.
+
+Open keys are filled one at a time: the key that's listed on the most locks first, with ties in line order. Until its turn, an open key is left out of the schedule and its locks. Each gets its lowest safe bitting, comparing depths from pin 1. Taking your complete keys and those filled so far as the others, a bitting is safe if:
+1. With it, the schedule has no wrong door, steep cut or thin wafer.
+2. Against each other key, it differs at some pin by at least the minimum wafer, and by at least 1, so that a worn key can't pass for another.
+3. It has no three equal cuts in a row.
+4. No key can be filed down into its master. It's deeper at some pin than each of its masters, and each key that it's a master of is deeper than it at some pin. A key's master is a key that's listed on all of its locks, and on more. A key on no lock has no master.
+
+Rules 2 to 4 only guide the choice, and add no findings to the ordinary check.
+
+| If | It prints | Exit code |
+|-|-|-|
+| The complete keys already have a fault | No schedule, and their WRONG DOOR, STEEP CUT and THIN WAFER lines on standard error | 1 |
+| A key has no safe bitting | The schedule as far as it's filled, and `no safe bitting for key "NAME"` on standard error | 1 |
+| Every open key is filled, or there's none | The schedule | 0 |
+
+An unreadable schedule or a failed write exits as it does for the check.
+
+**An earlier choice can leave a later key with no safe bitting,** because a filled key is never changed. So that message doesn't mean that no schedule would work. Try a wider range, more open cuts, or cuts of your own for an earlier key.
+
+### Replacing a lost key
+Keep the lost key's cuts in the schedule, under a name that no lock lists, so that it has to stay out of every door. Put an open key in its place:
+
+    pins: 5
+    key Master: 35243
+    key Store: 37263
+    key Lost: 55443
+    key Office: 5????
+    lock Office: Master, Office
+    lock Store room: Master, Store
+    lock Front door: Master, Office, Store
+
+The command above gives `key Office: 51211`. Cut that key, and repin its locks to the depths that the ordinary check shows for filled.txt. If the remaining keys of some lock still let the lost one in, you get a WRONG DOOR line instead, and one of those keys has to be replaced too.
+
+### Adding a floor
+Add an open floor master, an open key for each room, and their locks:
+
+    key Floor 2: 7?243
+    key 201: 7????
+    key 202: 7????
+    lock Room 201: Master, Floor 2, 201
+    lock Room 202: Master, Floor 2, 202
+
+The floor master is on the most locks, so it's filled first. Added to filled.txt, these get 72243, 72215 and 72246.
 
 ## What's proved
 For any schedule that the reader accepts:

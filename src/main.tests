@@ -398,3 +398,30 @@ test "--fill matches a model, and what it fills in passes the check" (seed: u64)
     }
   })
 }
+
+test "a lost key is replaced and a floor is added as README.md shows" with scenarios {
+  with_tool(() => {
+    options = "--max-step 5 --fill 1-7"
+    lost = """
+      pins: 5
+      key Master: 35243
+      key Store: 37263
+      key Lost: 55443
+      key Office: 5????
+      lock Office: Master, Office
+      lock Store room: Master, Store
+      lock Front door: Master, Office, Store
+      """
+    expect_fill(options, lost, [("5????", "51211")])
+
+    floor = """
+      key Floor 2: 7?243
+      key 201: 7????
+      key 202: 7????
+      lock Room 201: Master, Floor 2, 201
+      lock Room 202: Master, Floor 2, 202
+      """
+    changes = [("7?243", "72243"), ("201: 7????", "201: 72215"), ("202: 7????", "202: 72246")]
+    expect_fill(options, "{lost.replace("5????", "51211")}\n{floor}", changes)
+  })
+}
