@@ -11,6 +11,10 @@ pub type Zone =
 // A hazard has a zone for each pin, and catches a bitting if each cut is in its zone.
 pub type Hazard = List<Zone>
 
+pub spec fn catches(hazard: [Zone], cuts: [Depth]) -> Bool {
+  hazard.size == cuts.size and every pin in 0..cuts.size { hazard[pin].has(cuts[pin]) }
+}
+
 pub fn Zone.has(self, depth: Depth) -> Bool {
   match self {
     :near(center, distance) => (depth - center).abs() < distance
@@ -22,6 +26,12 @@ pub fn Zone.has(self, depth: Depth) -> Bool {
 
 // Given a depth in the zone, returns the next one that may be outside it.
 pub fn Zone.skip(self, depth: Depth) -> Depth? {
+  proved require @has(depth)
+  claim if result is some(next) { next > depth }
+  claim every other: Depth {
+    if other >= depth and not @has(other) { result is some(next) and next <= other }
+  }
+
   match self {
     :near(center, distance) => try center.checked_add(distance)
     :at_most(most) => try most.checked_add(1)
@@ -34,18 +44,47 @@ pub fn Zone.skip(self, depth: Depth) -> Depth? {
 // pins. `left[n]` has the indexes of the hazards that the first n of `cuts` are in.
 pub data Sieve { cuts: List<Depth>, left: List<List<Size>> }
 
+spec fn is_left(left: [Size], hazards: [Hazard], cuts: [Depth], count: Int) -> Bool {
+  0 <= count <= cuts.size and every index: Size {
+    left.has(index)
+      == (index < hazards.size and every pin in 0..count {
+        pin < hazards[index].size and hazards[index][pin].has(cuts[pin])
+      })
+  }
+}
+
+pub spec fn Sieve.is_for(self, hazards: [Hazard]) -> Bool {
+  @left.size == @cuts.size + 1 and every n in 0..@left.size { is_left(@left[n], hazards, @cuts, n) }
+}
+
 pub fn Sieve.of(hazards: [Hazard]) -> Sieve {
+  claim result.is_for(hazards) and result.cuts.size == 0
+
   Sieve { cuts: [], left: [List.filled_by(hazards.size, index => Size(index))] }
 }
 
 // Returns the indexes of the hazards that catch the bitting.
 pub fn Sieve.catching(edit self, hazards: [Hazard], cuts: [Depth]) -> List<Size> {
+  proved require @is_for(hazards), @cuts.size <= cuts.size
+  proved require every hazard in hazards { hazard.size == cuts.size }
+  claim @is_for(hazards) and @cuts.size == cuts.size
+  claim every index: Size {
+    result.has(index) == (index < hazards.size and catches(hazards[index], cuts))
+  }
+
   var same = 0
-  while same < @cuts.size and @cuts[same] == cuts[same] { same += 1 }
+  while same < @cuts.size and @cuts[same] == cuts[same] {
+    invariant 0 <= same <= @cuts.size and every pin in 0..same { @cuts[pin] == cuts[pin] }
+
+    same += 1
+  }
 
   @cuts.truncate(same)
   @left.truncate(same + 1)
   for pin in same..cuts.size {
+    invariant @cuts == cuts[..pin] and @left.size == pin + 1
+    invariant every n in 0..@left.size { is_left(@left[n], hazards, cuts, n) }
+
     left = @left[pin].filter(index => hazards[index][pin].has(cuts[pin]))
     @left.push(left)
     @cuts.push(cuts[pin])
