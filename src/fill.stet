@@ -1,32 +1,59 @@
 // Fills a draft's open keys, one at a time.
-import ./draft { Draft, Range }
-import ./safety { Bittings }
-import ./schedule { Limits }
+part proofs/fill
+
+import ./draft { Bittings, Draft, Range }
+import ./rules
+import ./safety
+import ./schedule { Depth, Limits }
 
 // `stuck` is the key that had no safe bitting. It's still open, as are those whose turn was later.
 pub data Filling { bittings: Bittings, stuck: Size? }
 
 // Of the open keys, returns the first one that's listed on the most locks.
-fn next_key(bittings: Bittings, lock_counts: [Size]) -> Size? {
+fn next_key(bittings: Bittings, key_locks: [Set<Size>]) -> Size? {
+  proved require key_locks.size == bittings.size
+  claim if result is some(next) { next < bittings.size and bittings[next] is none }
+  claim every key in 0..bittings.size {
+    if bittings[key] is none {
+      result is some(next)
+        and (key_locks[next].size > key_locks[key].size
+          or (key_locks[next].size == key_locks[key].size and next <= key))
+    }
+  }
+
   var next: Size? = none
   for key, bitting in bittings {
+    invariant if next is some(best) { best < key and bittings[best] is none }
+    invariant every done in 0..key {
+      if bittings[done] is none {
+        next is some(best)
+          and (key_locks[best].size > key_locks[done].size
+            or (key_locks[best].size == key_locks[done].size and best <= done))
+      }
+    }
+
     if bitting is not none { continue }
-    if next is some(best) and lock_counts[best] >= lock_counts[key] { continue }
+    if next is some(best) and key_locks[best].size >= key_locks[key].size { continue }
     next = key
   }
 
   next
 }
 
-// The draft's complete keys must have no fault.
 pub fn Filling.of(draft: Draft, range: Range, limits: Limits) -> Filling {
+  proved require rules.is_sound(draft, draft.bittings(), limits)
+  claim rules.is_filled_in_turn(draft, result.bittings, result.stuck, range, limits)
+  claim rules.is_sound(draft, result.bittings, limits)
+
   key_locks = safety.locks_by_key(draft)
-  lock_counts: List<Size> = key_locks.map(locks => locks.size)
-  var bittings = draft.keys.map(key => key.bitting())
-  while next_key(bittings, lock_counts) is some(key) {
-    cuts = safety.lowest_safe(draft, key_locks, bittings, key, range, limits)
-      else return Filling { bittings, stuck: key }
-    bittings[key] = cuts
+  var bittings = draft.bittings()
+  while next_key(bittings, key_locks) is some(key) {
+    invariant rules.is_for(bittings, draft) and rules.is_sound(draft, bittings, limits)
+    invariant is_partly_filled(draft, bittings, range, limits)
+
+    choice = safety.lowest_safe(draft, key_locks, bittings, key, range, limits)
+    proof turn_is_taken(draft, bittings, key, choice, range, limits)
+    bittings[key] = choice else return Filling { bittings, stuck: key }
   }
 
   Filling { bittings, stuck: none }

@@ -1,6 +1,5 @@
 // Writes the chosen depths into the schedule's own text, so that every other byte stays.
-import ./draft { Draft, DraftKey }
-import ./safety { Bittings }
+import ./draft { Bittings, Draft, DraftKey }
 import ./schedule { Depth }
 
 // The depths that the bitting gives to the key's open cuts.

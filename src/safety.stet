@@ -1,20 +1,44 @@
 // Turns the rules for a safe bitting into a search.
-import ./draft { Draft, Range }
-import ./hazards { Hazard, Zone }
+part proofs/safety
+
+import ./draft { Bittings, Draft, Range }
+import ./hazards { Hazard, Zone, catches }
+import ./rules
 import ./schedule { Depth, Limits, Lock }
 import ./search { Pin, Search }
 
-// Each key's cuts, or none while it's open.
-pub type Bittings = List<List<Depth>?>
+pub spec fn are_locks_by_key(key_locks: [Set<Size>], draft: Draft) -> Bool {
+  key_locks.size == draft.keys.size and every key in 0..key_locks.size {
+    key_locks[key].size == draft.locks.count(lock => lock.intended.has(key)) and every lock: Size {
+      key_locks[key].has(lock) == (lock < draft.locks.size and draft.locks[lock].intended.has(key))
+    }
+  }
+}
 
-// The locks that each key is listed on.
-pub fn locks_by_key(draft: Draft) -> List<Set<Size>> {
-  var locks = List.filled(draft.keys.size, Set<Size>())
+// The locks that the key is listed on.
+fn locks_of(draft: Draft, key: Size) -> Set<Size> {
+  claim result.size == draft.locks.count(lock => lock.intended.has(key))
+  claim every lock: Size {
+    result.has(lock) == (lock < draft.locks.size and draft.locks[lock].intended.has(key))
+  }
+
+  var locks = Set<Size>()
   for index, lock in draft.locks {
-    for key in lock.intended { _ = locks[key].add(index) }
+    invariant locks.size == draft.locks[..index].count(done => done.intended.has(key))
+    invariant every done: Size {
+      locks.has(done) == (done < index and draft.locks[done].intended.has(key))
+    }
+
+    if lock.intended.has(key) { _ = locks.add(index) }
   }
 
   locks
+}
+
+pub fn locks_by_key(draft: Draft) -> List<Set<Size>> {
+  claim are_locks_by_key(result, draft)
+
+  List.filled_by(draft.keys.size, key => locks_of(draft, key))
 }
 
 fn is_master(master_locks: Set<Size>, key_locks: Set<Size>) -> Bool {
@@ -23,6 +47,10 @@ fn is_master(master_locks: Set<Size>, key_locks: Set<Size>) -> Bool {
 
 // The depths that the lock accepts at one pin, leaving out its open keys.
 fn depths_at(lock: Lock, bittings: Bittings, pin: Size) -> List<Depth> {
+  claim every depth: Depth {
+    result.has(depth) == rules.has_depth(lock, bittings, pin, depth)
+  }
+
   var depths = List<Depth>()
   for key in lock.intended {
     if bittings[key] is some(cuts) { depths.push_unique(cuts[pin]) }
@@ -43,13 +71,36 @@ fn letting_in(other: [Depth], chambers: [List<Depth>]) -> Hazard {
 
 // The bittings that would make a wrong door of this lock.
 fn door_hazards(draft: Draft, bittings: Bittings, key: Size, lock: Lock) -> List<Hazard> {
+  proved require rules.is_for(bittings, draft)
+  claim every hazard in result { hazard.size == draft.pins }
+  claim every cuts: List<Depth> {
+    if cuts.size == draft.pins {
+      is_caught(result, cuts) == makes_wrong_door(lock, bittings, key, cuts)
+    }
+  }
+
   chambers = List.filled_by(draft.pins, pin => depths_at(lock, bittings, pin))
+  prove are_chambers(chambers, lock, bittings)
   if not lock.intended.has(key) { return [opening(chambers)] }
 
   var hazards = List<Hazard>()
   for other, bitting in bittings {
-    if bitting is some(cuts) and not lock.intended.has(other) {
-      hazards.push(letting_in(cuts, chambers))
+    invariant every hazard in hazards { hazard.size == draft.pins }
+    invariant every cuts: List<Depth> {
+      is_caught(hazards, cuts) == any done in 0..other {
+        bittings[done] is some(done_cuts)
+          and not lock.intended.has(done)
+          and lets_in(lock, bittings, cuts, done_cuts)
+      }
+    }
+
+    if bitting is some(other_cuts) and not lock.intended.has(other) {
+      hazard = letting_in(other_cuts, chambers)
+      prove every cuts: List<Depth> {
+        catches(hazard, cuts) == lets_in(lock, bittings, cuts, other_cuts)
+      }
+
+      hazards.push(hazard)
     }
   }
 
@@ -63,17 +114,35 @@ fn key_hazards(
   own_locks: Set<Size>,
   min_wafer: Depth,
 ) -> List<Hazard> {
+  claim every hazard in result { hazard.size == other.size }
+  claim every cuts: List<Depth> {
+    if cuts.size == other.size {
+      is_caught(result, cuts)
+        == (not rules.differs_enough(cuts, other, min_wafer)
+          or (is_master(other_locks, own_locks) and not rules.is_deeper_somewhere(cuts, other))
+          or (is_master(own_locks, other_locks) and not rules.is_deeper_somewhere(other, cuts)))
+    }
+  }
+
   var hazards: List<Hazard> = [other.map(cut => Zone.near(cut, max(min_wafer, 1)))]
   if is_master(other_locks, own_locks) { hazards.push(other.map(cut => Zone.at_most(cut))) }
-
   if is_master(own_locks, other_locks) { hazards.push(other.map(cut => Zone.at_least(cut))) }
-
   hazards
 }
 
 fn pin_for(draft: Draft, bittings: Bittings, key: Size, pin: Size, range: Range) -> Pin {
+  claim result.low == (draft.keys[key].cuts[pin] else range.low)
+  claim result.high == (draft.keys[key].cuts[pin] else range.high)
+  claim every depth: Depth {
+    result.stacked.has(depth) == is_stacked(draft.locks, bittings, key, pin, depth)
+  }
+
   var stacked = List<Depth>()
-  for lock in draft.locks {
+  for at, lock in draft.locks {
+    invariant every depth: Depth {
+      stacked.has(depth) == is_stacked(draft.locks[..at], bittings, key, pin, depth)
+    }
+
     if lock.intended.has(key) { stacked.append(depths_at(lock, bittings, pin)) }
   }
 
@@ -83,7 +152,57 @@ fn pin_for(draft: Draft, bittings: Bittings, key: Size, pin: Size, range: Range)
   Pin { low: written else range.low, high: written else range.high, stacked }
 }
 
-// Returns an open key's lowest safe bitting. The keys that have bittings must have no fault.
+fn hazards_for(
+  draft: Draft,
+  key_locks: [Set<Size>],
+  bittings: Bittings,
+  key: Size,
+  min_wafer: Depth,
+) -> List<Hazard> {
+  proved require rules.is_for(bittings, draft),
+    are_locks_by_key(key_locks, draft),
+    key < bittings.size
+  claim every hazard in result { hazard.size == draft.pins }
+  claim every cuts: List<Depth> {
+    if cuts.size == draft.pins {
+      is_caught(result, cuts)
+        == (breaks_a_door(draft.locks, bittings, key, cuts)
+          or is_confusable(draft, bittings, bittings.size, key, cuts, min_wafer))
+    }
+  }
+
+  var hazards = List<Hazard>()
+  for at, lock in draft.locks {
+    invariant every hazard in hazards { hazard.size == draft.pins }
+    invariant every cuts: List<Depth> {
+      if cuts.size == draft.pins {
+        is_caught(hazards, cuts) == breaks_a_door(draft.locks[..at], bittings, key, cuts)
+      }
+    }
+
+    hazards.append(door_hazards(draft, bittings, key, lock))
+  }
+
+  for other, bitting in bittings {
+    invariant every hazard in hazards { hazard.size == draft.pins }
+    invariant every cuts: List<Depth> {
+      if cuts.size == draft.pins {
+        is_caught(hazards, cuts)
+          == (breaks_a_door(draft.locks, bittings, key, cuts)
+            or is_confusable(draft, bittings, other, key, cuts, min_wafer))
+      }
+    }
+
+    other_cuts = bitting else continue
+    proof masters_agree(draft, key_locks, other, key)
+    proof masters_agree(draft, key_locks, key, other)
+    hazards.append(key_hazards(other_cuts, key_locks[other], key_locks[key], min_wafer))
+  }
+
+  hazards
+}
+
+// Returns an open key's lowest safe bitting.
 pub fn lowest_safe(
   draft: Draft,
   key_locks: [Set<Size>],
@@ -92,14 +211,22 @@ pub fn lowest_safe(
   range: Range,
   limits: Limits,
 ) -> List<Depth>? {
-  var hazards = List<Hazard>()
-  for lock in draft.locks { hazards.append(door_hazards(draft, bittings, key, lock)) }
-  for other, bitting in bittings {
-    if bitting is some(cuts) {
-      hazards.append(key_hazards(cuts, key_locks[other], key_locks[key], limits.min_wafer))
-    }
+  proved require rules.is_for(bittings, draft), are_locks_by_key(key_locks, draft)
+  proved require key < bittings.size, bittings[key] is none, rules.is_sound(draft, bittings, limits)
+  claim rules.is_right_choice(draft, bittings, key, result, range, limits)
+
+  search = Search {
+    pins: List.filled_by(draft.pins, pin => pin_for(draft, bittings, key, pin, range)),
+    hazards: hazards_for(draft, key_locks, bittings, key, limits.min_wafer),
+    limits,
   }
 
-  pins = List.filled_by(draft.pins, pin => pin_for(draft, bittings, key, pin, range))
-  Search { pins, hazards, limits }.lowest()
+  prove are_pins(search.pins, draft, bittings, key, range)
+  prove every cuts: List<Depth> {
+    search.allows(cuts) == rules.is_safe(draft, bittings, key, cuts, range, limits)
+  } by {
+    allows_just_the_safe(search, draft, bittings, key, range, cuts)
+  }
+
+  search.lowest()
 }

@@ -1,0 +1,159 @@
+// Lemmas that tie a search's pins and hazards to the rules.
+part of safety
+
+spec fn are_chambers(chambers: [List<Depth>], lock: Lock, bittings: Bittings) -> Bool {
+  every pin in 0..chambers.size {
+    every depth: Depth {
+      chambers[pin].has(depth) == rules.has_depth(lock, bittings, pin, depth)
+    }
+  }
+}
+
+// Whether the lock would open for `other` once it also accepted `cuts`.
+spec fn lets_in(lock: Lock, bittings: Bittings, cuts: [Depth], other: [Depth]) -> Bool {
+  cuts.size == other.size and every pin in 0..cuts.size {
+    cuts[pin] == other[pin] or rules.has_depth(lock, bittings, pin, other[pin])
+  }
+}
+
+spec fn makes_wrong_door(lock: Lock, bittings: Bittings, key: Size, cuts: [Depth]) -> Bool {
+  if not lock.intended.has(key) { return rules.opens(lock, bittings, cuts) }
+
+  any other in 0..bittings.size {
+    bittings[other] is some(other_cuts)
+      and not lock.intended.has(other)
+      and lets_in(lock, bittings, cuts, other_cuts)
+  }
+}
+
+spec fn is_stacked(locks: [Lock], bittings: Bittings, key: Size, pin: Int, depth: Int) -> Bool {
+  any lock in locks {
+    lock.intended.has(key) and rules.has_depth(lock, bittings, pin, depth)
+  }
+}
+
+spec fn is_caught(hazards: [Hazard], cuts: [Depth]) -> Bool {
+  any hazard in hazards { catches(hazard, cuts) }
+}
+
+spec fn are_pins(pins: [Pin], draft: Draft, bittings: Bittings, key: Size, range: Range) -> Bool {
+  key < draft.keys.size and pins.size == draft.pins and every pin in 0..pins.size {
+    pins[pin].low == (draft.keys[key].cuts[pin] else range.low)
+      and pins[pin].high == (draft.keys[key].cuts[pin] else range.high)
+      and every depth: Depth {
+        pins[pin].stacked.has(depth) == is_stacked(draft.locks, bittings, key, pin, depth)
+      }
+  }
+}
+
+spec fn breaks_a_door(locks: [Lock], bittings: Bittings, key: Size, cuts: [Depth]) -> Bool {
+  any lock in locks { makes_wrong_door(lock, bittings, key, cuts) }
+}
+
+// Whether the cuts break rule 2 or 4 against one of the first `count` keys.
+spec fn is_confusable(
+  draft: Draft,
+  bittings: Bittings,
+  count: Int,
+  key: Size,
+  cuts: [Depth],
+  min_wafer: Int,
+) -> Bool {
+  count <= draft.keys.size and count <= bittings.size and any other in 0..count {
+    bittings[other] is some(other_cuts)
+      and not rules.is_apart(draft, key, cuts, other, other_cuts, min_wafer)
+  }
+}
+
+proof fn depths_with_key(lock: Lock, bittings: Bittings, key: Size, cuts: List<Depth>) {
+  require key < bittings.size, bittings[key] is none
+  claim every pin in 0..cuts.size {
+    every depth: Depth {
+      rules.has_depth(lock, bittings.with_item_at(key, cuts), pin, depth)
+        == (rules.has_depth(lock, bittings, pin, depth)
+          or (lock.intended.has(key) and cuts[pin] == depth))
+    }
+  }
+}
+
+proof fn door_with_key(draft: Draft, lock: Lock, bittings: Bittings, key: Size, cuts: List<Depth>) {
+  require rules.is_for(bittings, draft), key < bittings.size, bittings[key] is none
+  require cuts.size == draft.pins, not rules.is_wrong_door(lock, bittings)
+  claim rules.is_wrong_door(lock, bittings.with_item_at(key, cuts))
+    == makes_wrong_door(lock, bittings, key, cuts)
+
+  depths_with_key(lock, bittings, key, cuts)
+}
+
+proof fn wafer_with_key(
+  lock: Lock,
+  bittings: Bittings,
+  key: Size,
+  cuts: List<Depth>,
+  pin: Size,
+  min_wafer: Int,
+) {
+  require key < bittings.size, bittings[key] is none, pin < cuts.size
+  require not rules.needs_thin_wafer(lock, bittings, pin, min_wafer)
+  claim rules.needs_thin_wafer(lock, bittings.with_item_at(key, cuts), pin, min_wafer)
+    == (lock.intended.has(key) and any depth: Depth {
+      rules.has_depth(lock, bittings, pin, depth) and 0 < (cuts[pin] - depth).abs() < min_wafer
+    })
+}
+
+proof fn allows_just_the_safe(
+  search: Search,
+  draft: Draft,
+  bittings: Bittings,
+  key: Size,
+  range: Range,
+  cuts: List<Depth>,
+) {
+  require rules.is_for(bittings, draft), key < bittings.size, bittings[key] is none
+  require rules.is_sound(draft, bittings, search.limits)
+  require are_pins(search.pins, draft, bittings, key, range)
+  require if cuts.size == draft.pins {
+    is_caught(search.hazards, cuts)
+      == (breaks_a_door(draft.locks, bittings, key, cuts)
+        or is_confusable(draft, bittings, bittings.size, key, cuts, search.limits.min_wafer))
+  }
+
+  claim search.allows(cuts) == rules.is_safe(draft, bittings, key, cuts, range, search.limits)
+
+  if cuts.size == draft.pins {
+    added = bittings.with_item_at(key, cuts)
+    min_wafer = search.limits.min_wafer
+    prove every lock in draft.locks {
+      rules.is_wrong_door(lock, added) == makes_wrong_door(lock, bittings, key, cuts)
+    } by {
+      door_with_key(draft, lock, bittings, key, cuts)
+    }
+
+    prove every lock in draft.locks {
+      every pin in 0..draft.pins {
+        rules.needs_thin_wafer(lock, added, pin, min_wafer)
+          == (lock.intended.has(key) and any depth: Depth {
+            rules.has_depth(lock, bittings, pin, depth)
+              and 0 < (cuts[pin] - depth).abs() < min_wafer
+          })
+      }
+    } by {
+      wafer_with_key(lock, bittings, key, cuts, pin, min_wafer)
+    }
+
+    prove search.fits(cuts)
+      == (rules.completes(draft.keys[key].cuts, range, cuts) and every lock in draft.locks {
+        every pin in 0..draft.pins { not rules.needs_thin_wafer(lock, added, pin, min_wafer) }
+      })
+
+    prove added[key] == cuts
+    prove (every bitting in added {
+      if bitting is some(row) { not rules.is_steep(row, search.limits.max_step) }
+    }) == not rules.is_steep(cuts, search.limits.max_step)
+  }
+}
+
+proof fn masters_agree(draft: Draft, key_locks: [Set<Size>], master: Size, key: Size) {
+  require are_locks_by_key(key_locks, draft), master < key_locks.size, key < key_locks.size
+  claim is_master(key_locks[master], key_locks[key]) == rules.is_master_of(draft, master, key)
+}
