@@ -9,6 +9,7 @@ import ./fill { Filling }
 import ./reader
 import ./report
 import ./rewrite
+import ./rules
 import ./schedule { Depth, Limits }
 
 // Checks a master key schedule for keys that open the wrong doors, steep cuts and thin wafers.
@@ -85,11 +86,59 @@ fn check(text: Str, limits: Limits, lists_combinations: Bool) -> Outcome {
 
 // Keys will be cut from the very text that --fill prints, so that gets the ordinary check too.
 fn passes_check(text: Str, limits: Limits) -> Bool {
+  claim if result {
+    any reader.read_schedule(given) returned parsed { given == text and parsed.is_sound(limits) }
+  }
+
   schedule = reader.read_schedule(text) catch _ { return false }
   Audit.of(schedule, limits).passes()
 }
 
+fn print_schedule(text: Str) {
+  claim if succeeds { io.printed() == text }
+
+  io.with_stdout(add => add(text))
+}
+
 fn fill_in(text: Str, range: Range, limits: Limits) -> Outcome {
+  claim if result == :unreadable { reader.read_draft failed _ }
+
+  // What's filled is the user's own text, from the user's range and under the user's limits.
+  claim before Filling.of(used, used_range, used_limits) {
+    (any reader.read_draft(given, _) returned parsed { given == text and identical(parsed, used) })
+      and used_range == range
+      and used_limits == limits
+  }
+
+  claim before rewrite.filled_text(given, used, bittings) {
+    given == text
+      and any Filling.of(parsed, _, _) returned chosen {
+        identical(parsed, used) and chosen.bittings == bittings
+      }
+  }
+
+  claim before print_schedule(shown) {
+    any rewrite.filled_text(_, _, _) returned output { shown == output }
+  }
+
+  // It only passes with every key filled, and once it has printed a text that passes the check.
+  claim if result == :passed {
+    any Filling.of(_, _, _) returned chosen { chosen.stuck is none }
+  }
+
+  claim if result == :passed {
+    any print_schedule(shown) returned _ {
+      any passes_check(checked, used) returned true { checked == shown and used == limits }
+    }
+  }
+
+  // It only fails for a fault in the complete keys, or for a key that has no safe bitting.
+  claim if result == :failed {
+    (any reader.read_draft(given, _) returned parsed {
+      given == text and not rules.is_sound(parsed, parsed.bittings(), limits)
+    }) or any Filling.of(_, _, _) returned chosen { chosen.stuck is not none }
+  }
+
   written = reader.read_draft(text, range) catch unreadable {
     print_problems(unreadable.problems)
     return :unreadable
@@ -108,7 +157,7 @@ fn fill_in(text: Str, range: Range, limits: Limits) -> Outcome {
     panic("the filled schedule doesn't pass the check")
   }
 
-  io.with_stdout(add => add(filled)) catch e {
+  print_schedule(filled) catch e {
     print_error("the filled schedule is incomplete: {e}")
     return :report_lost
   }
@@ -128,6 +177,12 @@ fn main() -> u8 {
   claim before check(_, used, _) {
     any cli.read<Options>(_) returned given {
       used.max_step == given.max_step and used.min_wafer == given.min_wafer
+    }
+  }
+
+  claim before fill_in(_, range, used) {
+    any cli.read<Options>(_) returned given {
+      given.fill == range and used.max_step == given.max_step and used.min_wafer == given.min_wafer
     }
   }
 
