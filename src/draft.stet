@@ -91,8 +91,6 @@ pub fn Draft.complete_part(self) -> Schedule {
   bittings = @bittings()
   var keys = List<Key>(), kept = List<Size>()
   for index, bitting in bittings {
-    invariant are_kept(keys, kept, bittings[..index])
-
     cuts = bitting else continue
     keys.push(Key { name: @keys[index].name, cuts })
     kept.push(index)
@@ -103,7 +101,6 @@ pub fn Draft.complete_part(self) -> Schedule {
     invariant are_parts_of(locks, @locks[..at], kept)
 
     intended = kept_keys_of(lock, kept)
-    prove every place, key in kept { intended.has(place) == lock.intended.has(key) }
     if intended.size > 0 { locks.push(Lock { name: lock.name, intended }) }
   }
 

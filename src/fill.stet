@@ -23,15 +23,6 @@ fn next_key(bittings: Bittings, key_locks: [Set<Size>]) -> Size? {
 
   var next: Size? = none
   for key, bitting in bittings {
-    invariant if next is some(best) { best < key and bittings[best] is none }
-    invariant every done in 0..key {
-      if bittings[done] is none {
-        next is some(best)
-          and (key_locks[best].size > key_locks[done].size
-            or (key_locks[best].size == key_locks[done].size and best <= done))
-      }
-    }
-
     if bitting is not none { continue }
     if next is some(best) and key_locks[best].size >= key_locks[key].size { continue }
     next = key
@@ -48,6 +39,7 @@ pub fn Filling.of(draft: Draft, range: Range, limits: Limits) -> Filling {
   key_locks = safety.locks_by_key(draft)
   var bittings = draft.bittings()
   while next_key(bittings, key_locks) is some(key) {
+    // Each search only looks for faults that its own key would add.
     invariant rules.is_for(bittings, draft) and rules.is_sound(draft, bittings, limits)
     invariant is_partly_filled(draft, bittings, range, limits)
 

@@ -73,17 +73,12 @@ pub fn Sieve.catching(edit self, hazards: [Hazard], cuts: [Depth]) -> List<Size>
   }
 
   var same = 0
-  while same < @cuts.size and @cuts[same] == cuts[same] {
-    invariant 0 <= same <= @cuts.size and every pin in 0..same { @cuts[pin] == cuts[pin] }
-
-    same += 1
-  }
+  while same < @cuts.size and @cuts[same] == cuts[same] { same += 1 }
 
   @cuts.truncate(same)
   @left.truncate(same + 1)
   for pin in same..cuts.size {
     invariant @cuts == cuts[..pin] and @left.size == pin + 1
-    invariant every n in 0..@left.size { is_left(@left[n], hazards, cuts, n) }
 
     left = @left[pin].filter(index => hazards[index][pin].has(cuts[pin]))
     @left.push(left)

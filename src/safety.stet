@@ -80,12 +80,10 @@ fn door_hazards(draft: Draft, bittings: Bittings, key: Size, lock: Lock) -> List
   }
 
   chambers = List.filled_by(draft.pins, pin => depths_at(lock, bittings, pin))
-  prove are_chambers(chambers, lock, bittings)
   if not lock.intended.has(key) { return [opening(chambers)] }
 
   var hazards = List<Hazard>()
   for other, bitting in bittings {
-    invariant every hazard in hazards { hazard.size == draft.pins }
     invariant every cuts: List<Depth> {
       is_caught(hazards, cuts) == any done in 0..other {
         bittings[done] is some(done_cuts)
@@ -95,12 +93,7 @@ fn door_hazards(draft: Draft, bittings: Bittings, key: Size, lock: Lock) -> List
     }
 
     if bitting is some(other_cuts) and not lock.intended.has(other) {
-      hazard = letting_in(other_cuts, chambers)
-      prove every cuts: List<Depth> {
-        catches(hazard, cuts) == lets_in(lock, bittings, cuts, other_cuts)
-      }
-
-      hazards.push(hazard)
+      hazards.push(letting_in(other_cuts, chambers))
     }
   }
 
@@ -173,7 +166,6 @@ fn hazards_for(
 
   var hazards = List<Hazard>()
   for at, lock in draft.locks {
-    invariant every hazard in hazards { hazard.size == draft.pins }
     invariant every cuts: List<Depth> {
       if cuts.size == draft.pins {
         is_caught(hazards, cuts) == breaks_a_door(draft.locks[..at], bittings, key, cuts)
@@ -184,7 +176,6 @@ fn hazards_for(
   }
 
   for other, bitting in bittings {
-    invariant every hazard in hazards { hazard.size == draft.pins }
     invariant every cuts: List<Depth> {
       if cuts.size == draft.pins {
         is_caught(hazards, cuts)
@@ -195,7 +186,7 @@ fn hazards_for(
 
     other_cuts = bitting else continue
     proof masters_agree(draft, key_locks, other, key)
-    proof masters_agree(draft, key_locks, key, other)
+    proof masters_agree(draft, key_locks, key, other)  // Rule 4 looks both ways.
     hazards.append(key_hazards(other_cuts, key_locks[other], key_locks[key], min_wafer))
   }
 
@@ -221,7 +212,6 @@ pub fn lowest_safe(
     limits,
   }
 
-  prove are_pins(search.pins, draft, bittings, key, range)
   prove every cuts: List<Depth> {
     search.allows(cuts) == rules.is_safe(draft, bittings, key, cuts, range, limits)
   } by {

@@ -61,8 +61,6 @@ fn Pin.next_depth(self, start: Depth, min_wafer: Depth) -> Depth? {
 
   var depth = start
   while depth <= @high {
-    invariant depth >= start and every skipped in start..depth { not @allows(skipped, min_wafer) }
-
     close = @stacked.first_where(other => 0 < (depth - other).abs() < min_wafer) else return depth
     depth = if depth < close { close } else { try close.checked_add(min_wafer) }
   }
@@ -81,12 +79,7 @@ fn Pin.next_depth_outside(self, zone: Zone, start: Depth, min_wafer: Depth) -> D
   }
 
   var depth = start
-  while zone.has(depth) {
-    invariant @allows(depth, min_wafer)
-    invariant every skipped in start..depth { zone.has(skipped) or not @allows(skipped, min_wafer) }
-
-    depth = try @next_depth(try zone.skip(depth), min_wafer)
-  }
+  while zone.has(depth) { depth = try @next_depth(try zone.skip(depth), min_wafer) }
 
   depth
 }
@@ -145,7 +138,6 @@ fn Search.remedies(self, cuts: [Depth], caught_by: [Size]) -> List<List<Move>> {
 
   var remedies = List<List<Move>>()
   for pin in 1..cuts.size {
-    invariant every moves in remedies { @loses_nothing(cuts, moves) }
     invariant if remedies.size == 0 {
       (every done in 1..pin { (cuts[done] - cuts[done - 1]).abs() <= @limits.max_step })
         and every done in 2..pin {
@@ -194,6 +186,8 @@ pub fn Search.lowest(self) -> List<Depth>? {
   while waiting.pop_first() is some(entry) {
     invariant waiting.is_valid() and sieve.is_for(@hazards) and sieve.cuts.size <= @pins.size
     invariant every item in waiting.entries() { @fits(item.key) }
+
+    // Each answer is still ahead of something that's waiting, so the first one reached is lowest.
     invariant every goal: List<Depth> {
       if @allows(goal) {
         any item in waiting.entries() { leads_to(item.key, goal) }
@@ -204,7 +198,6 @@ pub fn Search.lowest(self) -> List<Depth>? {
     remedies = @remedies(cuts, sieve.catching(@hazards, cuts))
     moves = remedies.min_by(rank) else return cuts
     for at, move in moves {
-      invariant waiting.is_valid() and every item in waiting.entries() { @fits(item.key) }
       invariant every goal: List<Depth> {
         if @allows(goal) {
           (any item in waiting.entries() { leads_to(item.key, goal) })

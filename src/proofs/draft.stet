@@ -64,34 +64,6 @@ proof fn lock_has_same_faults(
   }
 }
 
-proof fn unused_lock_has_no_faults(
-  draft: Draft,
-  bittings: Bittings,
-  whole: Lock,
-  min_wafer: Depth,
-) {
-  require rules.is_for(bittings, draft)
-  require every key in 0..bittings.size {
-    if bittings[key] is not none { not whole.intended.has(key) }
-  }
-
-  claim not rules.is_wrong_door(whole, bittings)
-  claim every pin in 0..draft.pins { not rules.needs_thin_wafer(whole, bittings, pin, min_wafer) }
-
-  prove every bitting in bittings {
-    if bitting is some(cuts) { not rules.has_depth(whole, bittings, 0, cuts[0]) }
-  }
-}
-
-proof fn key_is_as_steep(key: Key, max_step: Depth) {
-  claim rules.is_steep(key.cuts, max_step)
-    == any pin in 0..key.cuts.size { key.is_steep_after(pin, max_step) }
-
-  prove every pin in 1..key.cuts.size {
-    key.is_steep_after(pin - 1, max_step) == ((key.cuts[pin] - key.cuts[pin - 1]).abs() > max_step)
-  }
-}
-
 proof fn part_has_same_faults(
   draft: Draft,
   bittings: Bittings,
@@ -105,13 +77,6 @@ proof fn part_has_same_faults(
   require are_parts_of(schedule.locks, draft.locks, kept)
   claim schedule.is_sound(limits) == rules.is_sound(draft, bittings, limits)
 
-  prove every key in schedule.keys {
-    rules.is_steep(key.cuts, limits.max_step)
-      == any pin in 0..schedule.pins { key.is_steep_after(pin, limits.max_step) }
-  } by {
-    key_is_as_steep(key, limits.max_step)
-  }
-
   prove every lock in 0..schedule.locks.size {
     every whole in draft.locks {
       if is_part_of(schedule.locks[lock].intended, whole, kept) {
@@ -124,15 +89,5 @@ proof fn part_has_same_faults(
     }
   } by {
     lock_has_same_faults(draft, bittings, schedule, kept, lock, whole, limits.min_wafer)
-  }
-
-  prove every whole in draft.locks {
-    if every key in kept { not whole.intended.has(key) } {
-      not rules.is_wrong_door(whole, bittings) and every pin in 0..draft.pins {
-        not rules.needs_thin_wafer(whole, bittings, pin, limits.min_wafer)
-      }
-    }
-  } by {
-    unused_lock_has_no_faults(draft, bittings, whole, limits.min_wafer)
   }
 }

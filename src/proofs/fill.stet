@@ -46,8 +46,6 @@ proof fn turn_is_taken(
   }
 
   after = bittings.with_item_at(key, choice)
-  prove rules.is_for(after, draft)
-  prove identical(rules.at_turn_of(draft, bittings, key), bittings)
   prove identical(rules.at_turn_of(draft, after, key), bittings)
   prove every done in 0..bittings.size {
     if draft.keys[done].is_open() and bittings[done] is not none {

@@ -1,14 +1,6 @@
 // Lemmas that tie a search's pins and hazards to the rules.
 part of safety
 
-spec fn are_chambers(chambers: [List<Depth>], lock: Lock, bittings: Bittings) -> Bool {
-  every pin in 0..chambers.size {
-    every depth: Depth {
-      chambers[pin].has(depth) == rules.has_depth(lock, bittings, pin, depth)
-    }
-  }
-}
-
 // Whether the lock would open for `other` once it also accepted `cuts`.
 spec fn lets_in(lock: Lock, bittings: Bittings, cuts: [Depth], other: [Depth]) -> Bool {
   cuts.size == other.size and every pin in 0..cuts.size {
@@ -65,24 +57,11 @@ spec fn is_confusable(
   }
 }
 
-proof fn depths_with_key(lock: Lock, bittings: Bittings, key: Size, cuts: List<Depth>) {
-  require key < bittings.size, bittings[key] is none
-  claim every pin in 0..cuts.size {
-    every depth: Depth {
-      rules.has_depth(lock, bittings.with_item_at(key, cuts), pin, depth)
-        == (rules.has_depth(lock, bittings, pin, depth)
-          or (lock.intended.has(key) and cuts[pin] == depth))
-    }
-  }
-}
-
 proof fn door_with_key(draft: Draft, lock: Lock, bittings: Bittings, key: Size, cuts: List<Depth>) {
   require rules.is_for(bittings, draft), key < bittings.size, bittings[key] is none
   require cuts.size == draft.pins, not rules.is_wrong_door(lock, bittings)
   claim rules.is_wrong_door(lock, bittings.with_item_at(key, cuts))
     == makes_wrong_door(lock, bittings, key, cuts)
-
-  depths_with_key(lock, bittings, key, cuts)
 }
 
 proof fn wafer_with_key(
@@ -145,11 +124,6 @@ proof fn allows_just_the_safe(
       == (rules.completes(draft.keys[key].cuts, range, cuts) and every lock in draft.locks {
         every pin in 0..draft.pins { not rules.needs_thin_wafer(lock, added, pin, min_wafer) }
       })
-
-    prove added[key] == cuts
-    prove (every bitting in added {
-      if bitting is some(row) { not rules.is_steep(row, search.limits.max_step) }
-    }) == not rules.is_steep(cuts, search.limits.max_step)
   }
 }
 
