@@ -7,7 +7,7 @@ import ./schedule { Depth, PinCount }
 
 pub type Kind = pins | key | lock
 
-// A line such as `key Master: 13542`. Only `pins` has no name.
+// A line such as `key Master: 13542`. Only `pins` has no name. The value leaves out any note.
 pub data Entry { kind: Kind, name: Text, value: Text }
 
 // Whether the entry is what this line says.
@@ -61,7 +61,6 @@ pub fn Mistake.message(self) -> Text {
   }
 }
 
-// A comment takes a whole line, since names such as "Room #4" are common.
 pub fn is_blank_or_comment(line: Str) -> Bool {
   claim result == grammar.is_ignored(line)
 
@@ -69,8 +68,8 @@ pub fn is_blank_or_comment(line: Str) -> Bool {
   text.is_empty() or text.starts_with("#")
 }
 
-// This applies to comments too, where a stray line break of another kind could hide an entry.
-// Bytes that weren't UTF-8 have been replaced by U+FFFD.
+// This applies to comments and notes too, where a stray line break of another kind could hide an
+// entry. Bytes that weren't UTF-8 have been replaced by U+FFFD.
 pub fn check_characters(line: Str) {
   claim succeeds == grammar.is_legible(line)
 
@@ -86,10 +85,23 @@ pub fn check_characters(line: Str) {
   }
 }
 
+// Splits what follows a line's first colon into its value and its note, which is empty if there's
+// none. No note starts before the colon, since names such as "Room #4" are common.
+pub fn split_note(rest: Str) -> (Str, Str) {
+  claim result.0 == rest[..grammar.note_start(rest)]
+  claim result.1 == rest[grammar.note_start(rest)..]
+
+  for at, byte in rest.bytes {
+    if byte == '#' and at > 0 and rest[at - 1] is ' ' | '\t' { return (rest[..at], rest[at..]) }
+  }
+
+  (rest, "")
+}
+
 pub fn parse_entry(line: Str) -> Entry {
   claim if succeeds { result.is_on(line) }
 
-  (head, some(value)) = line.cut(':') else fail Mistake.not_an_entry
+  (head, some(rest)) = line.cut(':') else fail Mistake.not_an_entry
   words = unicode.words(head)
   keyword = words.first() else fail Mistake.not_an_entry
   kind = Kind.from_name(keyword.lower_ascii()) else fail Mistake.not_an_entry
@@ -98,6 +110,7 @@ pub fn parse_entry(line: Str) -> Entry {
   if kind != :pins and names.is_blank(name) { fail Mistake.no_name(kind) }
   if kind == :key and name.has(',') { fail Mistake.comma_in_key_name }
 
+  (value, _) = split_note(rest)
   Entry { kind, name, value: unicode.trim(value) }
 }
 

@@ -6,6 +6,21 @@ test "an entry has a kind, a name and a value, however it's spaced" {
     == Entry { kind: :lock, name: "Room #4, east", value: "A, B" }
 }
 
+test split_note {
+  " 135"             => (" 135", "")
+  " 135 #"           => (" 135 ", "#")
+  " 135\t#a: 1, # b" => (" 135\t", "#a: 1, # b")
+  " # to come"       => (" ", "# to come")
+  "#2, A#1 ## b"     => ("#2, A#1 ", "## b")
+  " 135\u{a0}#a"     => (" 135\u{a0}#a", "")
+  ""                 => ("", "")
+}
+
+test "a note is no part of an entry, and only starts after the first colon" {
+  expect parse_entry("lock Room #4: M, A # east: B, C")
+    == Entry { kind: :lock, name: "Room #4", value: "M, A" }
+}
+
 test "a line that isn't an entry is refused" {
   expect parse_entry(
     each("key A 135", ": 135", "door A: B", "keyA: 1", "pins 5: 5")

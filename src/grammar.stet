@@ -30,9 +30,21 @@ pub spec fn has_head(line: Str, keyword: Str, name: Str) -> Bool {
     and words[1..].join(" ") == name
 }
 
-// What follows the first colon, without the spaces at its ends.
+// Whether there's a `#` here, with a space or a tab just before it.
+pub spec fn is_note_mark(rest: [u8], at: Int) -> Bool {
+  1 <= at < rest.size and rest[at] == '#' and rest[at - 1] is ' ' | '\t'
+}
+
+// Where the note starts in `rest`, which is all that follows a line's first colon. That's at its
+// end if there's no note.
+pub spec fn note_start(rest: [u8]) -> Int {
+  range_list(0, rest.size).find_where(at => is_note_mark(rest, at)) else rest.size
+}
+
+// What's between the first colon and any note, without the spaces at its ends.
 pub spec fn value_of(line: Str) -> Str {
-  if line.size <= Size.max_items() { unicode.trim(line.cut(':').1 else "") } else { "" }
+  rest = line.cut(':').1 else ""
+  if line.size <= Size.max_items() { unicode.trim(rest[..note_start(rest)]) } else { "" }
 }
 
 // Whether the value is these cuts, as a run of single digits or as one number to a word. An

@@ -425,3 +425,113 @@ test "a lost key is replaced and a floor is added as README.md shows" with scena
     expect_fill(options, "{lost.replace("5????", "51211")}\n{floor}", changes)
   })
 }
+
+test "a line can end with a note, which isn't in the report" with scenarios {
+  with_tool(() => {
+    input = """
+      pins: 5  # the old cylinders
+      key Master: 35243 #
+      key Office: 55443  # two copies, one in the safe
+      lock Office: Master, Office  #upstairs: second door
+
+      """
+    stdout = """
+      lock "Office"
+        depths        [3 5] 5 [2 4] 4 3
+        combinations  4: 2 intended, 0 wrong, 2 unlisted
+
+      PASS: 0 wrong doors, 0 steep cuts and 0 thin wafers in 2 keys and 1 lock
+
+      """
+    expect run_command("- {limits}", input: input) == CommandResult { stdout }
+  })
+}
+
+test "a note can follow a tab, have digits and # marks, and end with CR LF" with scenarios {
+  with_tool(() => {
+    input = """
+      pins: 3\t# was 4
+      key M: 8 10 8\t# 2 copies # 1 spare
+      key A: 8 12 8 #3
+      lock Room #4: M, A # east: see plan 2
+
+      """
+    stdout = """
+      lock "Room #4"
+        depths        8 [10 12] 8
+        combinations  2: 2 intended, 0 wrong, 0 unlisted
+          8 10 8  intended "M"
+          8 12 8  intended "A"
+
+      PASS: 0 wrong doors, 0 steep cuts and 0 thin wafers in 2 keys and 1 lock
+
+      """
+    expect run_command("- {limits} --list", input: input.replace("\n", "\r\n"))
+      == CommandResult { stdout }
+  })
+}
+
+test "a key that's only named in a lock's note isn't meant for that lock" with scenarios {
+  with_tool(() => {
+    input = """
+      # A small shop
+      pins: 5
+      key Master: 35243
+      key Office: 55443
+      key Store: 37263
+      key Cleaner: 55263 # Fridays
+      lock Front door: Master, Office, Store # by day, Cleaner
+      lock Closet: Master, Cleaner
+
+      """
+    stdout = """
+      lock "Front door"
+        depths        [3 5] [5 7] [2 4] [4 6] 3
+        combinations  16: 3 intended, 1 wrong, 12 unlisted
+
+      lock "Closet"
+        depths        [3 5] 5 2 [4 6] 3
+        combinations  4: 2 intended, 0 wrong, 2 unlisted
+
+      WRONG DOOR  key "Cleaner" (55263) opens "Front door"
+      FAIL: 1 wrong door, 0 steep cuts and 0 thin wafers in 4 keys and 2 locks
+
+      """
+    expect run_command("- --max-step 5 --min-wafer 2", input: input)
+      == CommandResult { exit_code: 1, stdout }
+  })
+}
+
+test "a note doesn't complete an entry, and needs a space before it" with scenarios {
+  with_tool(() => {
+    start = "pins: 5\nkey Master: 35243\nkey Office: 55443"
+    for (input, message) in [
+      ("pins: 3\nkey M: 1 3 5\nkey A: 1 5 # 5\nlock One: M, A\n", "line 3: this key has 2 cuts"),
+      (
+        "{start}\nlock Office: Master, # Office\n",
+        "line 4: a key's name is missing beside a comma",
+      ),
+      ("{start}#spare\nlock Office: Master, Office\n", `line 3: can't read "#" as a depth`),
+    ] {
+      outcome = run_command("- {limits}", input: input)
+      expect outcome.exit_code == 2 and outcome.stdout == "" and outcome.stderr.contains(message)
+    }
+  })
+}
+
+test "--fill keeps each note as it's written" with scenarios {
+  with_tool(() => {
+    schedule = """
+      pins: 5 # the old cylinders
+      key Master: 35243
+      key Store: 37263
+      key Lost: 55443  # lost in May{each("", "?")}
+      key Office: 5????  # cut 2 copies{each("", "? or 3?")}
+      lock Office: Master, Office  # repin
+      lock Store room: Master, Store
+      lock Front door: Master, Office, Store\t# repin, too
+
+      """
+    expect_fill("--max-step 5 --fill 1-7", schedule, [("5????", "51211")])
+  })
+}

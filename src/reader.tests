@@ -33,6 +33,7 @@ test "a schedule needs pins, a key and a lock" {
 
 test "one bad line refuses a schedule that's otherwise fine" {
   good = "pins: 2\nkey A: 12\nlock D: A\n"
+  note = each("", " # 2", "\t#A")
   expect problems_in(good).is_empty()
   for (line, message) in [
     ("pins: 2", "line 1 already gives the number of pins"),
@@ -57,9 +58,28 @@ test "one bad line refuses a schedule that's otherwise fine" {
     ("lock E", `expected "pins: COUNT", "key NAME: CUTS" or "lock NAME: KEY, KEY"`),
     ("# note\rlock E: B", "this line has a control character"),
     ("key \u{fffd}: 12", "this line isn't UTF-8 text"),
+    ("key B: 12#spare", `can't read "#" as a depth`),
+    ("key B:# 12", `can't read "#" as a depth`),
+    ("lock E: A#spare", `there's no key named "A#spare"`),
+    ("key B: 12 # note\rlock E: B", "this line has a control character"),
+    ("key B: 12 # \u{fffd}", "this line isn't UTF-8 text"),
   ] {
-    expect problems_in(good + line) == ["4: {message}"]
+    expect problems_in(good + line + note) == ["4: {message}"]
   }
+}
+
+test "a note gives no pins, and doesn't make a run of digits unclear" {
+  expect problems_in("pins: # 2\nkey A: 12\nlock D: A")
+    == ["1: the number of pins has to be a whole number, 1 or more"]
+  expect problems_in("pins: 2\nkey A: 12\nkey B: 34 # 10\nlock D: A").is_empty()
+}
+
+test "a # after a space starts a note even where it would complete a key's name" {
+  keys = "pins: 1\nkey Room #4: 1\nkey Room#5: 3\nkey #6: 5\n"
+  expect problems_in("{keys}lock D: Room #4") == [`5: there's no key named "Room"`]
+  expect problems_in("{keys}lock D: #6") == ["5: this lock has no keys"]
+  expect problems_in("{keys}lock D: Room#5,#6").is_empty()
+  expect read_schedule("{keys}key Room: 7\nlock D: Room #4").locks[0].intended == Set.of([Size(3)])
 }
 
 test "a key that lost cuts is refused, however many digits the schedule's depths have" {

@@ -1,5 +1,7 @@
 // Writes the chosen depths into the schedule's own text, so that every other byte stays.
 import ./draft { Bittings, Draft, DraftKey }
+import ./entries
+import ./grammar
 import ./schedule { Depth }
 
 // The bitting's depths at the pins where the key's cut is open.
@@ -17,11 +19,13 @@ spec fn interleaved(pieces: [List<u8>], depths: [Depth]) -> [u8] {
   interleaved(pieces, depths[..depths.size - 1]) + signed_decimal(last) + pieces[depths.size]
 }
 
-// Whether `filled` is the line with the depths in place of the `?` marks after its first colon.
+// Whether `filled` is the line with the depths in place of the `?` marks between its first
+// colon and any note.
 spec fn fills_line(filled: [u8], line: [u8], depths: [Depth]) -> Bool {
-  (head, some(value)) = line.cut(':') else return false
-  pieces = value.parts('?')
-  pieces.size == depths.size + 1 and filled == head + [':'] + interleaved(pieces, depths)
+  (head, some(rest)) = line.cut(':') else return false
+  pieces = rest[..grammar.note_start(rest)].parts('?')
+  note = rest[grammar.note_start(rest)..]
+  pieces.size == depths.size + 1 and filled == head + [':'] + interleaved(pieces, depths) + note
 }
 
 // Whether each line is unchanged, or is a key's own line with just its `?` cuts filled.
@@ -53,11 +57,12 @@ fn chosen_depths(key: DraftKey, bitting: [Depth]) -> List<Depth> {
   depths
 }
 
-// A name has no colon, so each `?` after the first colon of a key's line is one of its open cuts.
+// A name has no colon, so each `?` between a key's first colon and its note is an open cut.
 fn filled_line(line: Str, depths: [Depth]) -> Text {
   claim fills_line(result, line, depths)
 
-  (head, some(value)) = line.cut(':') else panic("a key's line has a colon")
+  (head, some(rest)) = line.cut(':') else panic("a key's line has a colon")
+  (value, note) = entries.split_note(rest)
   pieces = value.split('?').list()
   if pieces.size != depths.size + 1 { panic("a key's line has a ? for each open cut") }
 
@@ -68,7 +73,7 @@ fn filled_line(line: Str, depths: [Depth]) -> Text {
     filled.add("{depth}{pieces[at + 1]}")
   }
 
-  filled
+  filled + note
 }
 
 // `draft` has to be what was read from `text`.
