@@ -381,19 +381,26 @@ test "a reader that goes away ends --fill with 141" with scenarios {
   })
 }
 
+// One seed gives a schedule the same notes before and after it's filled.
+fn noted(schedule: Str, seed: u64) -> Text {
+  var rng = random.new(seed)
+  untidy.with_notes(schedule.split('\n').list(), edit rng).join("\n")
+}
+
 test "--fill matches a model, and what it fills in passes the check" (seed: u64) with scenarios {
   set_time_limit(120s)
   var plan = Plan.from_seed(seed)
   options = "- --max-step {plan.max_step} --min-wafer {plan.min_wafer}"
   with_tool(() => {
-    outcome = run_command("{options} --fill {plan.low}-{plan.high}", input: plan.text())
+    outcome =
+      run_command("{options} --fill {plan.low}-{plan.high}", input: noted(plan.text(), seed))
     if plan.has_fault() {
       expect outcome.exit_code == 1 and outcome.stdout == "" and outcome.stderr != ""
     } else if plan.fill() is some(key) {
       stderr = "keycheck: no safe bitting for key \"K{key}\"\n"
-      expect outcome == CommandResult { exit_code: 1, stdout: plan.text(), stderr }
+      expect outcome == CommandResult { exit_code: 1, stdout: noted(plan.text(), seed), stderr }
     } else {
-      expect outcome == CommandResult { stdout: plan.text() }
+      expect outcome == CommandResult { stdout: noted(plan.text(), seed) }
       expect run_command(options, input: outcome.stdout).exit_code == 0
     }
   })

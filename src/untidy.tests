@@ -82,9 +82,24 @@ pub fn lines(building: Building, edit rng: Rng) -> List<Text> {
   mixed
 }
 
+// Any of these would change an entry, or spoil it, if it weren't in a note.
+const note_parts: List<Text> = [
+  "1", " 10", "?", " ?", ", Master", "A", ",", ":", "#", " #", "\t", "门",
+]
+
+// The same lines, with a note at the end of about half of those that have a colon.
+pub fn with_notes(typed: [Str], edit rng: Rng) -> List<Text> {
+  typed.map(line => {
+    if not line.has(':') or rng.below(2) == 0 { return Text(line) }
+
+    parts = List.filled_by(rng.below(4), _ => note_parts[rng.below(note_parts.size)])
+    line + pick(edit rng, [" #", "\t#", "  # "]) + parts.join("")
+  })
+}
+
 pub fn file(typed: [Text], edit rng: Rng) -> Text {
   var text = pick(edit rng, ["", "", "\u{feff}"])
-  for index, line in typed {
+  for index, line in with_notes(typed, edit rng) {
     text.add(line)
     if index < typed.size - 1 or rng.below(2) == 0 { text.add(pick(edit rng, ["\n", "\r\n"])) }
   }
