@@ -41,10 +41,34 @@ pub spec fn note_start(rest: [u8]) -> Int {
   range_list(0, rest.size).find_where(at => is_note_mark(rest, at)) else rest.size
 }
 
+proof fn note_starts_at_first_mark(rest: [u8]) {
+  claim note_start(rest) == rest.size or is_note_mark(rest, note_start(rest))
+  claim every at in 0..note_start(rest) { not is_note_mark(rest, at) }
+}
+
 // What's between the first colon and any note, without the spaces at its ends.
 pub spec fn value_of(line: Str) -> Str {
   rest = line.cut(':').1 else ""
   if line.size <= Size.max_items() { unicode.trim(rest[..note_start(rest)]) } else { "" }
+}
+
+// Nothing in a note is ever taken for a cut, the number of pins or a lock's key: whatever follows
+// a space or a tab and a `#`, the line has the head and the value that it had without them.
+pub proof fn note_changes_nothing(line: Str, note: Str, noted: Str) {
+  require line.has(':'), line[line.size - 1] is ' ' | '\t'
+  require noted == line.bytes + ['#'] + note.bytes, noted.size <= Size.max_items()
+  claim noted.cut(':').0 == line.cut(':').0
+  claim value_of(noted) == value_of(line)
+
+  spec rest = line.cut(':').1 else ""
+  spec noted_rest = noted.cut(':').1 else ""
+  prove noted_rest == rest.bytes + ['#'] + note.bytes
+  prove rest.size > 0 and is_note_mark(noted_rest, rest.size)
+  prove every at in 0..rest.size { is_note_mark(noted_rest, at) == is_note_mark(rest, at) }
+  note_starts_at_first_mark(rest)
+  note_starts_at_first_mark(noted_rest)
+  prove note_start(noted_rest) == note_start(rest)
+  prove noted_rest[..note_start(noted_rest)] == rest[..note_start(rest)]
 }
 
 // Whether the value is these cuts, as a run of single digits or as one number to a word. An
