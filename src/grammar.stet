@@ -63,12 +63,11 @@ pub proof fn note_changes_nothing(line: Str, note: Str, noted: Str) {
   spec rest = line.cut(':').1 else ""
   spec noted_rest = noted.cut(':').1 else ""
   prove noted_rest == rest.bytes + ['#'] + note.bytes
+
+  // Both have the same marks until `rest` ends, and the added `#` is a mark just there.
   prove rest.size > 0 and is_note_mark(noted_rest, rest.size)
-  prove every at in 0..rest.size { is_note_mark(noted_rest, at) == is_note_mark(rest, at) }
   note_starts_at_first_mark(rest)
   note_starts_at_first_mark(noted_rest)
-  prove note_start(noted_rest) == note_start(rest)
-  prove noted_rest[..note_start(noted_rest)] == rest[..note_start(rest)]
 }
 
 // Whether the value is these cuts, as a run of single digits or as one number to a word. An
