@@ -28,11 +28,23 @@ This is example.txt:
     lock Front door: Master, Office, Store
     lock Closet: Master, Cleaner
 
-A schedule has one `pins` line, a `key` line with each key's cuts, and a `lock` line with the keys that are meant to open each lock, in any order. If a depth is over 9, put spaces between the cuts, as in `3 5 10 4 3`. A key also needs spaces if it could pass for one cut, as `12` could in a two-pin schedule where another key is `10 8`. A comment takes a whole line.
+A schedule has one `pins` line, a `key` line with each key's cuts, and a `lock` line with the keys that are meant to open each lock, in any order. If a depth is over 9, put spaces between the cuts, as in `3 5 10 4 3`. A key also needs spaces if it could pass for one cut, as `12` could in a two-pin schedule where another key is `10 8`. A line that starts with `#` is a comment.
 
 If any line is unreadable or incomplete, each such line is reported and nothing is checked. Two mistakes can't be caught that way:
 - **A schedule that's cut short can pass,** if what's left is still well formed, as when a file loses its last lines or a lock loses its last key. Compare the numbers of keys and locks in the report's last line with what you expect.
 - **Look-alike letters make different names.** A Latin A and a Cyrillic А differ, as O and 0 do. If you have a key of each name, a lock can list the wrong one and still pass.
+
+### Notes
+A `pins`, `key` or `lock` line can end with a note:
+
+    pins: 5  # the old cylinders
+    key Office: 55443  # two copies, one in the safe
+    lock Office: Master, Office  #upstairs: second door
+
+A note starts at the first `#` after the line's first colon that has a space or a tab just before it, and runs to the end of the line. It may have whatever a comment may have. What comes before it has to be a complete entry. Notes never appear in the report, and `--fill` keeps them as they are, even if they have a `?`.
+
+- **Don't give a key a name such as `Room #4` or `#4`.** In a lock's list, `Room #4` is the key `Room` and a note, which also takes in the rest of the list. That's refused if you have no key named `Room`, but otherwise it can pass. Write `Room#4`, in older schedules too. A lock can still be named `Room #4`.
+- **A note can't start before the first colon.** So if you leave that colon out and your note has one, as in `key Lost 55443 # was: 55441`, it's read as a key named `Lost 55443 # was`.
 
 ## The report
     ...
@@ -103,6 +115,7 @@ The floor master is on the most locks, so it's filled first. Added to filled.txt
 ## What's proved
 For any schedule that the reader accepts:
 - Each key has the name and the cuts that its line gives, and a cut is open only where the line has a `?`. Without `--fill`, none is open. Each lock has its line's name, and just the keys that the line names. The number of pins is the one that's written.
+- Those cuts, keys and pins come only from what's before the line's note. Nothing in a note is taken for any of them.
 - No line is skipped, and nothing is made up. Each line is a blank, a comment or a complete entry, and none has a control character other than a tab.
 - No name is blank, and no two keys or two locks have the same name.
 
@@ -121,7 +134,7 @@ For `--fill`, with any range:
 - The open keys take their turns by how many locks list them, with ties in the order that the reader gave. Each gets its lowest safe bitting by the four rules, beside the complete keys and those that went before it.
 - Filling stops at a key only if that key has no safe bitting. It and the later keys get none.
 - Written cuts are kept, and each chosen depth is in the range. Even if filling stops early, the keys that have bittings have no wrong door, steep cut or thin wafer.
-- Each line that's printed is yours, byte for byte. The only exception is the line with a filled key's number, where each `?` after the first colon is replaced by that key's chosen depth.
+- Each line that's printed is yours, byte for byte. The only exception is the line with a filled key's number, where each `?` between the first colon and any note is replaced by that key's chosen depth.
 - It exits with 0 only after the whole schedule has been written.
 
 The proofs start at the decoded text, the range and the two limits. For the report and for messages, they stop at the values that are handed to the printing code. They take splitting text into lines and words from Stet's libraries, and they say nothing of a run that crashes, as it would if memory ran out, or of how long a run takes.
@@ -129,6 +142,7 @@ The proofs start at the decoded text, the range and the two limits. For the repo
 ## What's only tested, or checked as it runs
 - Which names count as blank, and which count as the same, is tested. The proofs use the program's own answers to both.
 - That a well-formed schedule is accepted is tested, and so is the message for each kind of bad line. Generated schedules are also spoiled by one slip at a time, and each has to be refused.
+- That a note doesn't get a good entry refused, change a bad one's message or appear in the report is tested. The generated schedules have notes, for the check and for `--fill`.
 - That a run of digits is refused where it could be one cut is tested. The proofs count it as a complete entry.
 - Reading the command line and the file, printing the report, and the other exit codes are tested. So are the order of the findings, and that each is printed once.
 - The whole report, with and without `--list`, is compared with a slow model's. Its schedules have up to 8 pins, 10 keys and 6 locks, with depths over 9, lines in any order and names that are spelled in several ways.
