@@ -115,7 +115,7 @@ The floor master is on the most locks, so it's filled first. Added to filled.txt
 ## What's proved
 For any schedule that the reader accepts:
 - Each key has the name and the cuts that its line gives, and a cut is open only where the line has a `?`. Without `--fill`, none is open. Each lock has its line's name, and just the keys that the line names. The number of pins is the one that's written.
-- Those cuts, keys and pins come only from what's before the line's note. Nothing in a note is taken for any of them.
+- Those cuts, keys and pins come only from what's before the line's note. Nothing in a note is taken for any of them. That doesn't protect you from the two slips under "Notes", where a note doesn't start where you meant it to.
 - No line is skipped, and nothing is made up. Each line is a blank, a comment or a complete entry, and none has a control character other than a tab.
 - No name is blank, and no two keys or two locks have the same name.
 
@@ -124,20 +124,20 @@ For that schedule, and any limits:
 - The steep cuts and thin wafers that are found are exactly those that break your limits.
 - Each lock's depths are just those of its intended keys, and each of those keys opens it.
 - Each combination that opens a lock is exactly one of intended, wrong and unlisted. The lock's three counts are the numbers of each kind, and its total is the number of them all.
-- The walk behind `--list` visits each of those combinations once, and nothing else, unless writing fails. The keys that are found for a combination are just those that are cut to it, each rightly marked as intended or wrong.
-- The limits that are used are the ones that were read from the command line, each in its own place. The printing code is given that schedule, those limits and all of their findings.
+- `--list` goes through each of those combinations once, and nothing else, unless writing fails. The keys that are found for a combination are just those that are cut to it, each rightly marked as intended or wrong.
+- The step and wafer limits are the ones that were read from the command line, and are never swapped. Every finding is handed to the code that prints the report.
 - The check passes only a schedule that has none of those three faults, and fails only one that has some. It does neither if the reader refused the schedule, or if writing the report failed.
 - Once the command line is accepted, the tool exits with 0 only if the check passed, or if `--fill` filled every key.
 
 For `--fill`, with any range:
 - Nothing is filled if the complete keys have a fault, and they're only blamed if they have one.
-- The open keys take their turns by how many locks list them, with ties in the order that the reader gave. Each gets its lowest safe bitting by the four rules, beside the complete keys and those that went before it.
+- The open key that's listed on the most locks goes first, and so on down. Each gets its lowest safe bitting by the four rules, beside the complete keys and those that went before it.
 - Filling stops at a key only if that key has no safe bitting. It and the later keys get none.
-- Written cuts are kept, and each chosen depth is in the range. Even if filling stops early, the keys that have bittings have no wrong door, steep cut or thin wafer.
-- Each line that's printed is yours, byte for byte. The only exception is the line with a filled key's number, where each `?` between the first colon and any note is replaced by that key's chosen depth.
+- Written cuts are kept, and each chosen depth is in the range. Even if filling stops early, the keys that have bittings have no wrong door, steep cut or thin wafer among themselves. That leaves out the keys that are still open, so check again once they have cuts.
+- What's printed is your schedule, byte for byte, notes included. Only a filled key's `?` cuts can change, and only to the depths that were chosen for it.
 - It exits with 0 only after the whole schedule has been written.
 
-The proofs start at the decoded text, the range and the two limits. For the report and for messages, they stop at the values that are handed to the printing code. They take splitting text into lines and words from Stet's libraries, and they say nothing of a run that crashes, as it would if memory ran out, or of how long a run takes.
+The proofs don't cover reading the file or the command line, or printing the report and messages. They trust Stet's libraries to split text into lines and words. They say nothing of a run that crashes, as it would if memory ran out, or of how long a run takes.
 
 ## What's only tested, or checked as it runs
 - Which names count as blank, and which count as the same, is tested. The proofs use the program's own answers to both.
@@ -147,7 +147,7 @@ The proofs start at the decoded text, the range and the two limits. For the repo
 - Reading the command line and the file, printing the report, and the other exit codes are tested. So are the order of the findings, and that each is printed once.
 - The whole report, with and without `--list`, is compared with a slow model's. Its schedules have up to 8 pins, 10 keys and 6 locks, with depths over 9, lines in any order and names that are spelled in several ways.
 - That the text from `--fill` passes the ordinary check is checked on every run. Before the tool exits with 0, it reads that text back and checks it under the same limits. It would crash rather than print one that fails.
-- That every filled key's line is rewritten, that keys are read in line order, and which key the "no safe bitting" message names are tested. So are the lines that `--fill` gives for faults, and asking for spaces when the range goes over 9.
+- That every chosen depth is written into the schedule, that open keys on equally many locks are filled in line order, and which key the "no safe bitting" message names are tested. So are the lines that `--fill` gives for faults, and asking for spaces when the range goes over 9.
 - The choices and the output of `--fill` are compared with a slow model's, on schedules of up to 4 pins, 7 keys and 5 locks.
 - Filling a six-pin building with 500 open keys is tested. It takes about 0.1 seconds with keys such as `57????`, and 1 or 2 seconds if they're all `??????`. The time grows with the square of the number of keys, so 8,000 take about half a minute.
 - That every key has one cut per pin, and that every lock names real keys, is checked again on each run before the schedule is used. So is that a lock's depths are in order and have no repeats, which the proofs about wafers and combinations rely on.
