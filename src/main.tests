@@ -542,3 +542,78 @@ test "--fill keeps each note as it's written" with scenarios {
     expect_fill("--max-step 5 --fill 1-7", schedule, [("5????", "51211")])
   })
 }
+
+const apartments = "pins: 5\nkey M: 35243\nkey Apt: 55243\nkey Apt #4: 55443\nlock Lobby: M, Apt\n"
+
+test "a lock that lists Apt #4 isn't pinned for Apt" with scenarios {
+  with_tool(() => {
+    stdout = """
+      lock "Lobby"
+        depths        [3 5] 5 2 4 3
+        combinations  2: 2 intended, 0 wrong, 0 unlisted
+
+      lock "Four"
+        depths        [3 5] 5 [2 4] 4 3
+        combinations  4: 2 intended, 1 wrong, 1 unlisted
+
+      WRONG DOOR  key "Apt" (55243) opens "Four"
+      FAIL: 1 wrong door, 0 steep cuts and 0 thin wafers in 3 keys and 2 locks
+
+      """
+    expect run_command("- {limits}", input: "{apartments}lock Four: M, Apt #4\n")
+      == CommandResult { exit_code: 1, stdout }
+  })
+}
+
+test "a lock can list keys with a # in their names, and still have a note" with scenarios {
+  with_tool(() => {
+    input = """
+      pins: 3
+      lock Room #4: apt  #4, #7, M # top floor, Spare
+      key M: 135
+      key Apt #4: 155
+      key #7: 335
+      key Spare: 531 # kept: in the safe
+      lock Safe: Spare #2
+
+      """
+    stdout = """
+      lock "Room #4"
+        depths        [1 3] [3 5] 5
+        combinations  4: 3 intended, 0 wrong, 1 unlisted
+
+      lock "Safe"
+        depths        5 3 1
+        combinations  1: 1 intended, 0 wrong, 0 unlisted
+
+      PASS: 0 wrong doors, 0 steep cuts and 0 thin wafers in 4 keys and 2 locks
+
+      """
+    expect run_command("- {limits}", input: input) == CommandResult { stdout }
+  })
+}
+
+test "a name with a # that only begins like a key's is unknown" with scenarios {
+  with_tool(() => {
+    (key, listed) = each(("Apt #4", "Apt #5"), ("Apt#4", "Apt #4"), ("Apt #4", "Apt # lobby"))
+    input = "{apartments.replace("Apt #4", key)}lock Four: M, {listed}\n"
+    outcome = run_command("- {limits}", input: input)
+    expect outcome.exit_code == 2 and outcome.stdout == ""
+    expect outcome.stderr.starts_with("keycheck: line 6: there's no key named \"{listed}\"\n")
+  })
+}
+
+test "--fill knows the locks of a key with a # in its name" with scenarios {
+  with_tool(() => {
+    schedule = """
+      pins: 3
+      key M: 135
+      key Apt: 155
+      key Apt #4: ??? # who?
+      lock Lobby: M, Apt
+      lock Four: M, Apt #4 # repin
+
+      """
+    expect_fill("--max-step 4 --fill 1-7", schedule, [("???", "137")])
+  })
+}
