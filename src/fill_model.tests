@@ -128,15 +128,15 @@ pub fn Plan.fill(edit self) -> Int? {
   none
 }
 
-// The plan as a schedule whose keys are named K0, K1 and so on.
+// The plan as a schedule whose keys are named K #0, K #1 and so on.
 pub fn Plan.text(self) -> Text {
   var text = "pins: {@pins()}\n"
   for key, cuts in @keys {
-    text.add("key K{key}: {cuts.map(cut => cut.map(depth => "{depth}") else "?").join(" ")}\n")
+    text.add("key K #{key}: {cuts.map(cut => cut.map(depth => "{depth}") else "?").join(" ")}\n")
   }
 
   for index, lock in @locks {
-    text.add("lock L{index}: {lock.map(key => "K{key}").join(", ")}\n")
+    text.add("lock L{index}: {lock.map(key => "K #{key}").join(", ")}\n")
   }
 
   text

@@ -4,7 +4,7 @@ import ./draft { Draft, DraftKey }
 import ./names
 import ./schedule { Depth, Lock }
 
-// A proof's text can be too long for real code to handle, and then these two give none.
+// A proof's text can be too long for real code to handle, and then these three give none.
 spec fn words_of(text: Str) -> List<Str>? {
   if text.size <= Size.max_items() and unicode.words(text) returns _ {
     unicode.words(text)
@@ -16,6 +16,14 @@ spec fn words_of(text: Str) -> List<Str>? {
 pub spec fn identity_of(name: Str) -> Text? {
   if name.size <= Size.max_items() and names.identity(name) returns _ {
     names.identity(name)
+  } else {
+    none
+  }
+}
+
+pub spec fn outline_of(name: Str) -> Text? {
+  if name.size <= Size.max_items() and names.outline(name) returns _ {
+    names.outline(name)
   } else {
     none
   }
@@ -35,8 +43,8 @@ pub spec fn is_note_mark(rest: [u8], at: Int) -> Bool {
   1 <= at < rest.size and rest[at] == '#' and rest[at - 1] is ' ' | '\t'
 }
 
-// Where the note starts in `rest`, which is all that follows a line's first colon. That's at its
-// end if there's no note.
+// Where the note starts in `rest`, which is all that follows the first colon of a pins or key line.
+// That's at its end if there's no note.
 pub spec fn note_start(rest: [u8]) -> Int {
   range_list(0, rest.size).find_where(at => is_note_mark(rest, at)) else rest.size
 }
@@ -52,8 +60,8 @@ pub spec fn value_of(line: Str) -> Str {
   if line.size <= Size.max_items() { unicode.trim(rest[..note_start(rest)]) } else { "" }
 }
 
-// Nothing in a note is ever taken for a cut, the number of pins or a lock's key: whatever follows
-// a space or a tab and a `#`, the line has the head and the value that it had without them.
+// Nothing in a note is ever taken for a cut or the number of pins: whatever follows a space or a
+// tab and a `#`, the line has the head and the value that it had without them.
 pub proof fn note_changes_nothing(line: Str, note: Str, noted: Str) {
   require line.has(':'), line[line.size - 1] is ' ' | '\t'
   require noted == line.bytes + ['#'] + note.bytes, noted.size <= Size.max_items()
@@ -68,6 +76,30 @@ pub proof fn note_changes_nothing(line: Str, note: Str, noted: Str) {
   prove rest.size > 0 and is_note_mark(noted_rest, rest.size)
   note_starts_at_first_mark(rest)
   note_starts_at_first_mark(noted_rest)
+}
+
+pub spec fn begins_a_name(text: Str, key_names: [Text]) -> Bool {
+  outline_of(text) is some(start)
+    and any name in key_names { outline_of(name) is some(whole) and whole.starts_with(start) }
+}
+
+// What follows the last comma, or all of the list if it has none.
+pub spec fn last_item(list: Str) -> Str { list.cut_last(',').1 else list }
+
+// In a lock's line, a mark is part of a name if some key's name begins with the text up to it.
+pub spec fn ends_list(rest: Str, at: Int, key_names: [Text]) -> Bool {
+  is_note_mark(rest, at) and not begins_a_name(last_item(rest[..at + 1]), key_names)
+}
+
+// Like `note_start`, for a lock's line.
+pub spec fn list_end(rest: Str, key_names: [Text]) -> Int {
+  range_list(0, rest.size).find_where(at => ends_list(rest, at, key_names)) else rest.size
+}
+
+// Like `value_of`, for a lock's line.
+pub spec fn list_of(line: Str, key_names: [Text]) -> Str {
+  rest = line.cut(':').1 else ""
+  if line.size <= Size.max_items() { unicode.trim(rest[..list_end(rest, key_names)]) } else { "" }
 }
 
 // Whether the value is these cuts, as a run of single digits or as one number to a word. An
@@ -142,7 +174,8 @@ pub spec fn gives_key(line: Str, key: DraftKey) -> Bool {
 }
 
 pub spec fn gives_lock(line: Str, lock: Lock, keys: [DraftKey]) -> Bool {
-  has_head(line, "lock", lock.name) and spells_keys(value_of(line), lock.intended, keys)
+  has_head(line, "lock", lock.name)
+    and spells_keys(list_of(line, keys.map(key => key.name)), lock.intended, keys)
 }
 
 pub spec fn is_on_its_line(key: DraftKey, lines: [Str]) -> Bool {

@@ -397,7 +397,7 @@ test "--fill matches a model, and what it fills in passes the check" (seed: u64)
     if plan.has_fault() {
       expect outcome.exit_code == 1 and outcome.stdout == "" and outcome.stderr != ""
     } else if plan.fill() is some(key) {
-      stderr = "keycheck: no safe bitting for key \"K{key}\"\n"
+      stderr = "keycheck: no safe bitting for key \"K #{key}\"\n"
       expect outcome == CommandResult { exit_code: 1, stdout: noted(plan.text(), seed), stderr }
     } else {
       expect outcome == CommandResult { stdout: noted(plan.text(), seed) }

@@ -7,7 +7,10 @@
 const palettes = [[0, 1, 2, 3], [9, 4, 7, 0], [10, 9, 12, 1], [5, 100, 0, 9223372036854775807]]
 
 // Some of these are the start of another, look like a keyword or a bitting, or need Unicode.
-const key_names = ["Master", "A", "A 1", "A1", "Büro", "Buro", "key", "101", "#2", "门"]
+const key_names = [
+  "Master", "A", "A 1", "A1", "Büro", "Buro", "key", "101", "#2", "门", "Büro 2 #4",
+]
+
 const lock_names = ["Front door", "A", "Room #4, east", "101", "pins", "Tür"]
 
 type Choice = Int where 0 <= it < 4

@@ -46,3 +46,7 @@ pub fn identity(name: Str) -> Text {
   spaced = Text.from_chars(seen.map(char => if is_gap(char) { ' ' } else { char }))
   unicode.name_key(tidy(spaced))
 }
+
+// Like `identity`, but it also ignores any space before a `#`. So a slip in that space can't make
+// the rest of a name pass for a note.
+pub fn outline(name: Str) -> Text { identity(name).replace(" #", "#") }

@@ -1,3 +1,5 @@
+import random { Rng }
+
 // The problems that the text is refused for, as "line: message".
 fn problems_in(text: Str, fill: Range? = none) -> List<Text> {
   _ = read_draft(text, fill) catch unreadable {
@@ -74,12 +76,43 @@ test "a note gives no pins, and doesn't make a run of digits unclear" {
   expect problems_in("pins: 2\nkey A: 12\nkey B: 34 # 10\nlock D: A").is_empty()
 }
 
-test "a # after a space starts a note even where it would complete a key's name" {
+test "a # after a space is part of a listed name if it goes on like a key's" {
   keys = "pins: 1\nkey Room #4: 1\nkey Room#5: 3\nkey #6: 5\n"
-  expect problems_in("{keys}lock D: Room #4") == [`5: there's no key named "Room"`]
-  expect problems_in("{keys}lock D: #6") == ["5: this lock has no keys"]
-  expect problems_in("{keys}lock D: Room#5,#6").is_empty()
-  expect read_schedule("{keys}key Room: 7\nlock D: Room #4").locks[0].intended == Set.of([Size(3)])
+  expect problems_in("{keys}lock D: {each("Room #4", "#6", "Room#5,#6")}").is_empty()
+  expect read_schedule("{keys}key Room: 7\nlock D: Room #4").locks[0].intended == Set.of([Size(0)])
+}
+
+// Few parts make it common for one name to be the start of another.
+fn drawn_name(edit rng: Rng) -> Text {
+  var name = Text(["A", "Ü", "#1"][rng.below(3)])
+  for _ in 0..rng.below(4) { name.add([" #1", " #2", "#1", " A"][rng.below(4)]) }
+  name
+}
+
+fn retyped(edit rng: Rng, name: Str) -> Text {
+  gap = [" ", "\t", "  ", "\u{a0} ", " \u{200b} ", "\u{2800}\t"][rng.below(6)]
+  " {name}".replace(" ", gap).replace("Ü", ["Ü", "ü", "u\u{308}"][rng.below(3)])
+}
+
+test "a lock gets just the keys that it lists, whatever # marks their names have" (seed: u64) {
+  var rng = random.new(seed), key_names = List<Text>()
+  for _ in 0..=rng.below(10) { key_names.push_unique(drawn_name(edit rng)) }
+  var listed = List<Size>()
+  for _ in 0..=rng.below(4) { listed.push_unique(Size(rng.below(key_names.size))) }
+
+  keys = key_names.map(name => "key {name}: 1\n").join("")
+  lock = "lock D:" + listed.map(key => retyped(edit rng, key_names[key])).join(",")
+  expect read_schedule("{lock}\n{keys}pins: 1").locks[0].intended == Set.of(listed)
+
+  // A note adds no key. It's refused if it could be more of the last key's name.
+  noted = "{lock} # spare, {key_names[0]}\n{keys}pins: 1"
+  start = key_names[listed[listed.size - 1]].replace(" #", "#") + "#"
+  if key_names.any(name => name.replace(" #", "#").starts_with(start)) {
+    problems = problems_in(noted)
+    expect problems.size == 1 and problems[0].starts_with("1: there's no key named")
+  } else {
+    expect read_schedule(noted).locks[0].intended == Set.of(listed)
+  }
 }
 
 test "a key that lost cuts is refused, however many digits the schedule's depths have" {

@@ -25,15 +25,10 @@ fn respelled(edit rng: Rng, name: Str) -> Text {
   respaced(edit rng, spelling)
 }
 
-// A lock can only list the key "#2" if there's no space or tab just before it to start a note.
-fn without_note_marks(value: Str) -> Text {
-  value.replace(" #", " \u{a0}#").replace("\t#", "\t\u{3000}#")
-}
-
 fn entry(edit rng: Rng, keyword: Str, name: Str, value: Str) -> Text {
   word = pick(edit rng, [keyword, keyword, keyword.upper_ascii()])
   padded = padding(edit rng) + value + padding(edit rng)
-  respaced(edit rng, "{word} {name}") + ":" + without_note_marks(padded)
+  respaced(edit rng, "{word} {name}") + ":" + padded
 }
 
 // Each key's bitting. A run of digits is only used where it's longer than any one cut.
