@@ -1,7 +1,7 @@
 # Notes
 
 ## Open questions about the spec
-1. **Should a lock still be able to list a key with a name like `Room #4`?** By the rule for notes, `lock Hall: Master, Room #4` now lists `Master` and `Room`, and has the note `#4`. That's refused if there's no key named `Room`. If there is one, an older schedule changes its meaning without being refused, and can pass. The tool follows the rule as it's written, so such a key has to be renamed, as to `Room#4`. It could instead refuse a lock's line where the start of the note would complete a key's name.
+None.
 
 ## Rules that must always hold
 1. Every listed key that opens a wrong door is named along with that door, and no key is accused of a door that it can't open or is meant to open.
@@ -14,6 +14,7 @@
 8. Each filled key has its lowest safe bitting, and I'm told that a key has none only when that's true.
 9. `--fill` changes nothing that I wrote, except the `?` cuts.
 10. Nothing in a note is ever taken for a cut, for the number of pins or for one of a lock's keys.
+11. A key's name in a lock's list is never cut short and taken for another key.
 
 ## Other rules
 - A key that no lock names is complete. It's checked like any other key, and the report points it out.
@@ -25,7 +26,8 @@
 - Two keys or two locks with one name, a second `pins` line, and a key that's listed twice for one lock are all refused.
 - A schedule with no key or no lock is incomplete, and so is a lock with no keys.
 - A schedule has to be UTF-8, with no control characters but tabs, even in its comments and notes. Marks that change the direction of text count as control characters, and the replacement character U+FFFD counts as damage.
-- A `pins`, `key` or `lock` line may end with a note. It starts at the first `#` after the line's first colon that has a space or a tab just before it, and never appears in the report.
+- A `pins`, `key` or `lock` line may end with a note. It starts at the first `#` after the line's first colon that has a space or a tab just before it and isn't part of a listed key's name. It never appears in the report.
+- A key whose cuts are unreadable still counts when deciding whether a `#` is part of a name.
 - Only an ordinary space or a tab lets a `#` start a note. A no-break space or a wide space doesn't.
 - What comes before a note has to be a complete entry, and is refused with the message that it would get without the note.
 - A `?` in a note isn't a cut, so `--fill` leaves it alone.

@@ -43,7 +43,9 @@ A `pins`, `key` or `lock` line can end with a note:
 
 A note starts at the first `#` after the line's first colon that has a space or a tab just before it, and runs to the end of the line. It may have whatever a comment may have. What comes before it has to be a complete entry. Notes never appear in the report, and `--fill` keeps them as they are, even if they have a `?`.
 
-- **Don't give a key a name such as `Room #4` or `#4`.** In a lock's list, `Room #4` is the key `Room` and a note, which also takes in the rest of the list. That's refused if you have no key named `Room`, but otherwise it can pass. Write `Room#4`, in older schedules too. A lock can still be named `Room #4`.
+A lock can still list keys such as `Apt #4` and `#7`. In its list, a `#` is part of a name if some key's name begins with the text from the last comma, or else the colon, through that `#`. Any space before a `#` is ignored in that comparison. A later `#` may then start the note, as in `lock Four: Master, Apt #4 # repin`. The whole name has to match a key as usual, so `Apt #5` is refused as an unknown key, and so is `Apt #4` where the key is `Apt#4`.
+
+- **A note can't follow `Apt` in a lock's list if you have a key such as `Apt #4`.** `Apt # lobby` is then refused as an unknown key. List another key last, or put the note on a line of its own.
 - **A note can't start before the first colon.** So if you leave that colon out and your note has one, as in `key Lost 55443 # was: 55441`, it's read as a key named `Lost 55443 # was`.
 
 ## The report
@@ -115,7 +117,7 @@ The floor master is on the most locks, so it's filled first. Added to filled.txt
 ## What's proved
 For any schedule that the reader accepts:
 - Each key has the name and the cuts that its line gives, and a cut is open only where the line has a `?`. Without `--fill`, none is open. Each lock has its line's name, and just the keys that the line names. The number of pins is the one that's written.
-- Those cuts, keys and pins come only from what's before the line's note. Nothing in a note is taken for any of them. That doesn't protect you from the two slips under "Notes", where a note doesn't start where you meant it to.
+- Those cuts, keys and pins come only from what's before the line's note. Nothing in a note is taken for any of them. In a lock's list, the note starts at the first `#` after a space or a tab that no key's name accounts for, by the rule under "Notes". That doesn't protect you from a missing colon, where a note doesn't start where you meant it to.
 - No line is skipped, and nothing is made up. Each line is a blank, a comment or a complete entry, and none has a control character other than a tab.
 - No name is blank, and no two keys or two locks have the same name.
 
@@ -140,7 +142,7 @@ For `--fill`, with any range:
 The proofs don't cover reading the file or the command line, or printing the report and messages. They trust Stet's libraries to split text into lines and words. They say nothing of a run that crashes, as it would if memory ran out, or of how long a run takes.
 
 ## What's only tested, or checked as it runs
-- Which names count as blank, and which count as the same, is tested. The proofs use the program's own answers to both.
+- Which names count as blank, which count as the same, and how they're compared up to a `#`, is tested. The proofs use the program's own answers to all three. So it's only tested, on generated names that begin with one another, that a listed name is never cut short and taken for another key.
 - That a well-formed schedule is accepted is tested, and so is the message for each kind of bad line. Generated schedules are also spoiled by one slip at a time, and each has to be refused.
 - That a note doesn't get a good entry refused, change a bad one's message or appear in the report is tested. The generated schedules have notes, for the check and for `--fill`.
 - That a run of digits is refused where it could be one cut is tested. The proofs count it as a complete entry.

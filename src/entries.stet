@@ -3,17 +3,19 @@ import unicode
 import ./draft { Range }
 import ./grammar
 import ./names
+import ./roster { Roster }
 import ./schedule { Depth, PinCount }
 
 pub type Kind = pins | key | lock
 
-// A line such as `key Master: 13542`. Only `pins` has no name. The value leaves out any note.
-pub data Entry { kind: Kind, name: Text, value: Text }
+// A line such as `key Master: 13542`. Only `pins` has no name. `rest` is all that follows the
+// first colon, including any note.
+pub data Entry { kind: Kind, name: Text, rest: Text }
 
 // Whether the entry is what this line says.
 pub spec fn Entry.is_on(self, line: Str) -> Bool {
   grammar.has_head(line, @kind.name, @name)
-    and @value == grammar.value_of(line)
+    and @rest == grammar.rest_of(line)
     and if @kind == :pins { @name == "" } else { not names.is_blank(@name) }
 }
 
@@ -85,17 +87,58 @@ pub fn check_characters(line: Str) {
   }
 }
 
-// Splits what follows a line's first colon into its value and its note, which is empty if there's
-// none. No note starts before the colon, since names such as "Room #4" are common.
+fn is_note_mark(text: Str, at: Size) -> Bool {
+  require at < text.size
+
+  text[at] == '#' and at > 0 and text[at - 1] is ' ' | '\t'
+}
+
+// Splits what follows the first colon of a pins or key line into its value and its note, which is
+// empty if there's none. No note starts before the colon, since names such as "Room #4" are common.
 pub fn split_note(rest: Str) -> (Str, Str) {
   claim result.0 == rest[..grammar.note_start(rest)]
   claim result.1 == rest[grammar.note_start(rest)..]
 
-  for at, byte in rest.bytes {
-    if byte == '#' and at > 0 and rest[at - 1] is ' ' | '\t' { return (rest[..at], rest[at..]) }
+  for at in 0..rest.size {
+    if is_note_mark(rest, at) { return (rest[..at], rest[at..]) }
   }
 
   (rest, "")
+}
+
+// What a pins or key line gives, without its note.
+pub fn Entry.value(self) -> Str {
+  claim result == grammar.value_in(@rest)
+
+  unicode.trim(split_note(@rest).0)
+}
+
+// A `#` that may be part of a key's name starts no note, or "Apt #4" would be taken for "Apt".
+fn ends_list(rest: Str, at: Size, roster: Roster) -> Bool {
+  require at < rest.size
+  claim result == grammar.ends_list(rest, at, roster.key_names)
+
+  if not is_note_mark(rest, at) { return false }
+
+  listed = rest[..at + 1]
+  not roster.has_name_beginning(listed.cut_last(',').1 else listed)
+}
+
+fn list_end(rest: Str, roster: Roster) -> Size {
+  claim result == grammar.list_end(rest, roster.key_names)
+
+  for at in 0..rest.size {
+    if ends_list(rest, at, roster) { return at }
+  }
+
+  rest.size
+}
+
+// What a lock's line gives, without its note.
+pub fn Entry.key_list(self, roster: Roster) -> Str {
+  claim result == grammar.list_in(@rest, roster.key_names)
+
+  unicode.trim(@rest[..list_end(@rest, roster)])
 }
 
 pub fn parse_entry(line: Str) -> Entry {
@@ -110,8 +153,7 @@ pub fn parse_entry(line: Str) -> Entry {
   if kind != :pins and names.is_blank(name) { fail Mistake.no_name(kind) }
   if kind == :key and name.has(',') { fail Mistake.comma_in_key_name }
 
-  (value, _) = split_note(rest)
-  Entry { kind, name, value: unicode.trim(value) }
+  Entry { kind, name, rest }
 }
 
 pub fn parse_pins(value: Str) -> PinCount {

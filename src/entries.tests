@@ -1,9 +1,13 @@
+fn parts_of(line: Str) -> (Kind, Text, Text) {
+  entry = parse_entry(line)
+  value = if entry.kind == :lock { entry.key_list(Roster.of([])) } else { entry.value() }
+  (entry.kind, entry.name, Text(value))
+}
+
 test "an entry has a kind, a name and a value, however it's spaced" {
-  expect parse_entry("pins: 5") == Entry { kind: :pins, name: "", value: "5" }
-  expect parse_entry(" Key\tGrand   master :135 ")
-    == Entry { kind: :key, name: "Grand master", value: "135" }
-  expect parse_entry("lock Room #4, east: A, B")
-    == Entry { kind: :lock, name: "Room #4, east", value: "A, B" }
+  expect parts_of("pins: 5") == (:pins, "", "5")
+  expect parts_of(" Key\tGrand   master :135 ") == (:key, "Grand master", "135")
+  expect parts_of("lock Room #4, east: A, B") == (:lock, "Room #4, east", "A, B")
 }
 
 test split_note {
@@ -17,8 +21,7 @@ test split_note {
 }
 
 test "a note is no part of an entry, and only starts after the first colon" {
-  expect parse_entry("lock Room #4: M, A # east: B, C")
-    == Entry { kind: :lock, name: "Room #4", value: "M, A" }
+  expect parts_of("lock Room #4: M, A # east: B, C") == (:lock, "Room #4", "M, A")
 }
 
 test "a line that isn't an entry is refused" {

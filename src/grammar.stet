@@ -54,11 +54,14 @@ proof fn note_starts_at_first_mark(rest: [u8]) {
   claim every at in 0..note_start(rest) { not is_note_mark(rest, at) }
 }
 
-// What's between the first colon and any note, without the spaces at its ends.
-pub spec fn value_of(line: Str) -> Str {
-  rest = line.cut(':').1 else ""
-  if line.size <= Size.max_items() { unicode.trim(rest[..note_start(rest)]) } else { "" }
+pub spec fn rest_of(line: Str) -> Str { line.cut(':').1 else "" }
+
+// What comes before any note, without the spaces at its ends.
+pub spec fn value_in(rest: Str) -> Str {
+  if rest.size <= Size.max_items() { unicode.trim(rest[..note_start(rest)]) } else { "" }
 }
+
+pub spec fn value_of(line: Str) -> Str { value_in(rest_of(line)) }
 
 // Nothing in a note is ever taken for a cut or the number of pins: whatever follows a space or a
 // tab and a `#`, the line has the head and the value that it had without them.
@@ -68,8 +71,8 @@ pub proof fn note_changes_nothing(line: Str, note: Str, noted: Str) {
   claim noted.cut(':').0 == line.cut(':').0
   claim value_of(noted) == value_of(line)
 
-  spec rest = line.cut(':').1 else ""
-  spec noted_rest = noted.cut(':').1 else ""
+  spec rest = rest_of(line)
+  spec noted_rest = rest_of(noted)
   prove noted_rest == rest.bytes + ['#'] + note.bytes
 
   // Both have the same marks until `rest` ends, and the added `#` is a mark just there.
@@ -93,13 +96,29 @@ pub spec fn ends_list(rest: Str, at: Int, key_names: [Text]) -> Bool {
 
 // Like `note_start`, for a lock's line.
 pub spec fn list_end(rest: Str, key_names: [Text]) -> Int {
+  claim result == rest.size or ends_list(rest, result, key_names)
+  claim every at in 0..result { not ends_list(rest, at, key_names) }
+
   range_list(0, rest.size).find_where(at => ends_list(rest, at, key_names)) else rest.size
 }
 
-// Like `value_of`, for a lock's line.
-pub spec fn list_of(line: Str, key_names: [Text]) -> Str {
-  rest = line.cut(':').1 else ""
-  if line.size <= Size.max_items() { unicode.trim(rest[..list_end(rest, key_names)]) } else { "" }
+// Like `value_in`, for a lock's line.
+pub spec fn list_in(rest: Str, key_names: [Text]) -> Str {
+  if rest.size <= Size.max_items() { unicode.trim(rest[..list_end(rest, key_names)]) } else { "" }
+}
+
+// Nothing in a note is ever taken for a lock's key: whatever follows a space or a tab and a `#`
+// that's no part of a key's name, the lock has the list that it had without them.
+pub proof fn note_lists_nothing(rest: Str, note: Str, noted: Str, key_names: [Text]) {
+  require noted == rest.bytes + ['#'] + note.bytes, noted.size <= Size.max_items()
+  require ends_list(noted, rest.size, key_names)
+  claim list_in(noted, key_names) == list_in(rest, key_names)
+
+  prove every at in 0..rest.size {
+    ends_list(noted, at, key_names) == ends_list(rest, at, key_names)
+  } by {
+    prove noted.bytes[..at + 1] == rest.bytes[..at + 1]
+  }
 }
 
 // Whether the value is these cuts, as a run of single digits or as one number to a word. An
@@ -175,7 +194,7 @@ pub spec fn gives_key(line: Str, key: DraftKey) -> Bool {
 
 pub spec fn gives_lock(line: Str, lock: Lock, keys: [DraftKey]) -> Bool {
   has_head(line, "lock", lock.name)
-    and spells_keys(list_of(line, keys.map(key => key.name)), lock.intended, keys)
+    and spells_keys(list_in(rest_of(line), keys.map(key => key.name)), lock.intended, keys)
 }
 
 pub spec fn is_on_its_line(key: DraftKey, lines: [Str]) -> Bool {

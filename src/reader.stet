@@ -5,6 +5,7 @@ import ./draft { Draft, DraftKey, Range }
 import ./entries { Entry, Kind, Mistake }
 import ./grammar
 import ./names
+import ./roster { Roster }
 import ./schedule { Key, Lock, PinCount, Schedule }
 
 // `line` is none if the mistake is that something is missing.
@@ -103,13 +104,13 @@ fn parse_each<T>(
   items
 }
 
-fn parse_lock(entry: Entry, key_indexes: Map<Text, Size>) -> Lock {
+fn parse_lock(lock_name: Str, key_list: Str, key_indexes: Map<Text, Size>) -> Lock {
   claim if succeeds {
-    result.name == entry.name and looks_up(entry.value, key_indexes, result.intended)
+    result.name == lock_name and looks_up(key_list, key_indexes, result.intended)
   }
 
   var intended = Set<Size>()
-  key_names = entries.parse_key_names(entry.value)
+  key_names = entries.parse_key_names(key_list)
   for at, name in key_names {
     invariant intended.size == at
 
@@ -129,7 +130,7 @@ fn parse_lock(entry: Entry, key_indexes: Map<Text, Size>) -> Lock {
   }
 
   prove finds_keys(key_names, key_indexes, intended)  // This is the list that `looks_up` asks for.
-  Lock { name: entry.name, intended }
+  Lock { name: lock_name, intended }
 }
 
 // This includes the keys whose cuts are unreadable, so that their locks aren't blamed as well.
@@ -173,18 +174,21 @@ pub fn read_draft(text: Str, fill: Range?) -> Draft {
   key_lines = lines.filter(line => line.entry.kind == :key)
   lock_lines = lines.filter(line => line.entry.kind == :lock)
 
-  pin_counts = parse_each(pins_lines, edit problems, line => entries.parse_pins(line.entry.value))
+  pin_counts = parse_each(pins_lines, edit problems, line => entries.parse_pins(line.entry.value()))
   widths =
-    key_lines.filter_map(line => entries.widest_cut(line.entry.value, pin_counts.first(), fill))
+    key_lines.filter_map(line => entries.widest_cut(line.entry.value(), pin_counts.first(), fill))
   cut_width = widths.max() else 1
   keys = parse_each(key_lines, edit problems, line => DraftKey {
     name: line.entry.name,
     line: line.number,
-    cuts: entries.parse_cuts(line.entry.value, pin_counts.first(), cut_width, fill),
+    cuts: entries.parse_cuts(line.entry.value(), pin_counts.first(), cut_width, fill),
   })
 
   key_indexes = index_by_name(key_lines)
-  locks = parse_each(lock_lines, edit problems, line => parse_lock(line.entry, key_indexes))
+  roster = Roster.of(key_lines.map(line => line.entry.name))
+  locks = parse_each(lock_lines, edit problems, line => {
+    parse_lock(line.entry.name, line.entry.key_list(roster), key_indexes)
+  })
 
   problems.sort_by(problem => problem.line else 0)
   if pins_lines.is_empty() {
@@ -204,12 +208,13 @@ pub fn read_draft(text: Str, fill: Range?) -> Draft {
   [pins] = pin_counts else panic("a missing or repeated pins line is a problem")
   proof kinds_add_up(lines)
   prove pins_lines.size == 1 and keys.size == key_lines.size and locks.size == lock_lines.size
-  prove pins_lines[0].entry.value.parse_digits(10) == pins
+  prove grammar.value_in(pins_lines[0].entry.rest).parse_digits(10) == pins
   prove keys_match(key_lines, keys)
-  prove locks_match(lock_lines, key_indexes, locks)
+  prove locks_match(lock_lines, roster.key_names, key_indexes, locks)
+  prove roster.key_names == keys.map(key => key.name)
   prove grammar.gives_pins(text.lines()[pins_lines[0].number - 1], pins)
   proof keys_are_as_written(text.lines(), lines, keys)
-  proof locks_are_as_written(text.lines(), lines, key_indexes, keys, locks)
+  proof locks_are_as_written(text.lines(), lines, roster.key_names, key_indexes, keys, locks)
   proof names_are_clear(text.lines(), lines, Draft { pins, keys, locks })
   Draft { pins, keys, locks }
 }

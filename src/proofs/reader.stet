@@ -36,7 +36,7 @@ spec fn looks_up(value: Str, key_indexes: Map<Text, Size>, intended: Set<Size>) 
 }
 
 proof fn lookup_finds_keys(
-  value: Text,
+  value: Str,
   key_indexes: Map<Text, Size>,
   intended: Set<Size>,
   keys: [DraftKey],
@@ -67,14 +67,23 @@ spec fn keys_match(key_lines: [Line], keys: [DraftKey]) -> Bool {
   keys.size == key_lines.size and every at in 0..keys.size {
     keys[at].name == key_lines[at].entry.name
       and keys[at].line == key_lines[at].number
-      and grammar.spells_cuts(key_lines[at].entry.value, keys[at].cuts)
+      and grammar.spells_cuts(grammar.value_in(key_lines[at].entry.rest), keys[at].cuts)
   }
 }
 
-spec fn locks_match(lock_lines: [Line], key_indexes: Map<Text, Size>, locks: [Lock]) -> Bool {
+spec fn locks_match(
+  lock_lines: [Line],
+  key_names: [Text],
+  key_indexes: Map<Text, Size>,
+  locks: [Lock],
+) -> Bool {
   locks.size == lock_lines.size and every at in 0..locks.size {
     locks[at].name == lock_lines[at].entry.name
-      and looks_up(lock_lines[at].entry.value, key_indexes, locks[at].intended)
+      and looks_up(
+        grammar.list_in(lock_lines[at].entry.rest, key_names),
+        key_indexes,
+        locks[at].intended,
+      )
   }
 }
 
@@ -96,6 +105,7 @@ proof fn keys_are_as_written(source: [Str], lines: [Line], keys: [DraftKey]) {
 proof fn locks_are_as_written(
   source: [Str],
   lines: [Line],
+  key_names: [Text],
   key_indexes: Map<Text, Size>,
   keys: [DraftKey],
   locks: [Lock],
@@ -103,7 +113,8 @@ proof fn locks_are_as_written(
   spec lock_lines = lines.filter(line => line.entry.kind == :lock)
 
   require every line in lines { line.is_in(source) }
-  require locks_match(lock_lines, key_indexes, locks)
+  require locks_match(lock_lines, key_names, key_indexes, locks)
+  require key_names == keys.map(key => key.name)
   require every name, index in key_indexes {
     index < keys.size and grammar.identity_of(keys[index].name) == name
   }
@@ -121,7 +132,12 @@ proof fn locks_are_as_written(
   prove every at in 0..locks.size {
     grammar.gives_lock(source[lock_lines[at].number - 1], locks[at], keys)
   } by {
-    lookup_finds_keys(lock_lines[at].entry.value, key_indexes, locks[at].intended, keys)
+    lookup_finds_keys(
+      grammar.list_in(lock_lines[at].entry.rest, key_names),
+      key_indexes,
+      locks[at].intended,
+      keys,
+    )
   }
 }
 
