@@ -617,3 +617,16 @@ test "--fill knows the locks of a key with a # in its name" with scenarios {
     expect_fill("--max-step 4 --fill 1-7", schedule, [("???", "137")])
   })
 }
+
+test "an entry that lacks its colon is refused, though its note has one" with scenarios {
+  with_tool(() => {
+    for (lines, number) in [
+      ("key Lost 135 # was: 551\nlock Hall: M\n", 3),
+      ("key A: 155\nlock Hall M, A # spare: M\n", 4),
+    ] {
+      outcome = run_command("- {limits}", input: "pins: 3\nkey M: 135\n{lines}")
+      expect outcome.exit_code == 2 and outcome.stdout == ""
+      expect outcome.stderr.starts_with("keycheck: line {number}: a colon may be missing")
+    }
+  })
+}
