@@ -33,6 +33,18 @@ test "a line that isn't an entry is refused" {
   expect parse_entry("key A, B: 135") fails :comma_in_key_name
 }
 
+test "only a # that stands alone before the colon is taken for a note" {
+  start = each("key", "key A", "lock Hall M, A")
+  before = each("", "x", " ", "\t", "\u{a0}")
+  after = each("", "4", "#", "was", " ", "\twas", " was ", "\u{a0}4")
+  line = "{start} B{before}#{after}: 1"
+  if before is " " | "\t" and after is "" | " " | "\twas" | " was " {
+    expect parse_entry(line) fails _
+  } else {
+    expect parse_entry(line) succeeds
+  }
+}
+
 test is_blank_or_comment {
   ""                => true
   " \t"             => true

@@ -29,9 +29,18 @@ pub spec fn outline_of(name: Str) -> Text? {
   }
 }
 
-// Whether the line begins `KEYWORD NAME:`. Any run of spaces in a name counts as one.
+// Whether a `#` stands alone in what comes before a line's first colon, as at the start of a note.
+pub spec fn has_lone_mark(head: [u8]) -> Bool {
+  any at in 0..head.size {
+    is_note_mark(head, at) and (at + 1 == head.size or head[at + 1] is ' ' | '\t')
+  }
+}
+
+// Whether the line begins `KEYWORD NAME:`, with a colon that isn't a note's. Any run of spaces in a
+// name counts as one.
 pub spec fn has_head(line: Str, keyword: Str, name: Str) -> Bool {
   line.has(':')
+    and not has_lone_mark(line.cut(':').0)
     and words_of(line.cut(':').0) is some(words)
     and words.size > 0
     and words[0].lower_ascii() == keyword

@@ -107,6 +107,8 @@ pub type Slip =
   | misspelled_keyword
   | invisible_name
   | no_colon
+  | colon_in_note
+  | colon_after_mark
   | no_value
   | invisible_value
   | stray_word
@@ -120,6 +122,8 @@ pub fn Slip.applied_to(self, line: Str) -> Text {
     :misspelled_keyword => "x{line}"
     :invisible_name => "{unicode.words(head)[0]} \u{200b}:{value}"
     :no_colon => "{head} {value}"
+    :colon_in_note => "{head} {value}\t# was:{value}"
+    :colon_after_mark => "{head} {value} #:{value}"
     :no_value => "{head}:"
     :invisible_value => "{head}: \u{200b}"
     :stray_word => "{line} x"
