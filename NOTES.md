@@ -23,6 +23,7 @@ None.
 - Names match whatever their case, spacing and invisible characters, so `Grand Master` and `grand  master` are one key. A character that's drawn as a blank, such as blank braille, is a space. The Turkish ı and İ don't match I and i. A key and a lock can share a name.
 - A name needs a character that can be seen. One that has only zero-width spaces, blank fillers or bare accents counts as missing.
 - No name can have a colon, and a key's name can't have a comma.
+- A `pins`, `key` or `lock` line with a lone `#` before its first colon is told that a colon may be missing, whatever else is wrong with its name. A line that starts with any other word isn't an entry.
 - Two keys or two locks with one name, a second `pins` line, and a key that's listed twice for one lock are all refused.
 - A schedule with no key or no lock is incomplete, and so is a lock with no keys.
 - A schedule has to be UTF-8, with no control characters but tabs, even in its comments and notes. Marks that change the direction of text count as control characters, and the replacement character U+FFFD counts as damage.

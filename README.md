@@ -46,7 +46,7 @@ A note starts at the first `#` after the line's first colon that has a space or 
 A lock can still list keys such as `Apt #4` and `#7`. In its list, a `#` is part of a name if some key's name begins with the text from the last comma, or else the colon, through that `#`. Any space before a `#` is ignored in that comparison. A later `#` may then start the note, as in `lock Four: Master, Apt #4 # repin`. The whole name has to match a key as usual, so `Apt #5` is refused as an unknown key, and so is `Apt #4` where the key is `Apt#4`.
 
 - **A note can't follow `Apt` in a lock's list if you have a key such as `Apt #4`.** `Apt # lobby` is then refused as an unknown key. List another key last, or put the note on a line of its own.
-- **A note can't start before the first colon.** So if you leave that colon out and your note has one, as in `key Lost 55443 # was: 55441`, it's read as a key named `Lost 55443 # was`.
+- **A note can't start before the first colon.** If you leave that colon out and your note has one, as in `key Lost 55443 # was: 55441`, the line is refused. That goes for any `#` before the first colon that has a space or a tab just before it, and a space, a tab or that colon just after it. Names such as `Room #4` and `Apt #B` are allowed, so **`#was:` can't be caught**: `key Lost 55443 #was: 55441` is read as a key named `Lost 55443 #was`. Put a space after a note's `#`.
 
 ## The report
     ...
@@ -117,7 +117,7 @@ The floor master is on the most locks, so it's filled first. Added to filled.txt
 ## What's proved
 For any schedule that the reader accepts:
 - Each key has the name and the cuts that its line gives, and a cut is open only where the line has a `?`. Without `--fill`, none is open. Each lock has its line's name, and just the keys that the line names. The number of pins is the one that's written.
-- Those cuts, keys and pins come only from what's before the line's note. Nothing in a note is taken for any of them. In a lock's list, the note starts at the first `#` after a space or a tab that no key's name accounts for, by the rule under "Notes". That doesn't protect you from a missing colon, where a note doesn't start where you meant it to.
+- Those cuts, keys and pins come only from what's before the line's note. Nothing in a note is taken for any of them. In a lock's list, the note starts at the first `#` after a space or a tab that no key's name accounts for, by the rule under "Notes". No entry has a `#` that stands alone before its first colon, but that doesn't protect you from `#was:`.
 - No line is skipped, and nothing is made up. Each line is a blank, a comment or a complete entry, and none has a control character other than a tab.
 - No name is blank, and no two keys or two locks have the same name.
 

@@ -24,6 +24,7 @@ pub type Mistake =
   | not_utf8
   | control_character
   | not_an_entry
+  | colon_in_note
   | no_name(Kind)
   | comma_in_key_name
   | bad_pin_count
@@ -44,6 +45,7 @@ pub fn Mistake.message(self) -> Text {
     :not_utf8 => "this line isn't UTF-8 text"
     :control_character => "this line has a control character"
     :not_an_entry => `expected "pins: COUNT", "key NAME: CUTS" or "lock NAME: KEY, KEY"`
+    :colon_in_note => "a colon may be missing, since a note seems to start before the first one"
     :no_name(kind) => "this {kind} has no name"
     :comma_in_key_name => "a key's name can't have a comma"
     :bad_pin_count => "the number of pins has to be a whole number, 1 or more"
@@ -141,6 +143,17 @@ pub fn Entry.key_list(self, roster: Roster) -> Str {
   unicode.trim(@rest[..list_end(@rest, roster)])
 }
 
+// A name may have a `#`, as "Room #4" does. One that stands alone is far likelier to start a note.
+fn has_lone_mark(head: Str) -> Bool {
+  claim result == grammar.has_lone_mark(head)
+
+  for at in 0..head.size {
+    if is_note_mark(head, at) and head.get(at + 1) is none | some(' ' | '\t') { return true }
+  }
+
+  false
+}
+
 pub fn parse_entry(line: Str) -> Entry {
   claim if succeeds { result.is_on(line) }
 
@@ -148,6 +161,8 @@ pub fn parse_entry(line: Str) -> Entry {
   words = unicode.words(head)
   keyword = words.first() else fail Mistake.not_an_entry
   kind = Kind.from_name(keyword.lower_ascii()) else fail Mistake.not_an_entry
+  if has_lone_mark(head) { fail Mistake.colon_in_note }
+
   name = words[1..].join(" ")
   if kind == :pins and not name.is_empty() { fail Mistake.not_an_entry }
   if kind != :pins and names.is_blank(name) { fail Mistake.no_name(kind) }

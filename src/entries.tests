@@ -39,7 +39,7 @@ test "only a # that stands alone before the colon is taken for a note" {
   after = each("", "4", "#", "was", " ", "\twas", " was ", "\u{a0}4")
   line = "{start} B{before}#{after}: 1"
   if before is " " | "\t" and after is "" | " " | "\twas" | " was " {
-    expect parse_entry(line) fails _
+    expect parse_entry(line) fails :colon_in_note
   } else {
     expect parse_entry(line) succeeds
   }
