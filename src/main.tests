@@ -630,3 +630,32 @@ test "an entry that lacks its colon is refused, though its note has one" with sc
     }
   })
 }
+
+test "every bitting in the report has spaces if any key has a depth over 9" with scenarios {
+  with_tool(() => {
+    input = "pins: 2\nkey M: 0 9\nkey B: 10 9\nlock Hall: M, B\n"
+    stdout = """
+      lock "Hall"
+        depths        [0 10] 9
+        combinations  2: 2 intended, 0 wrong, 0 unlisted
+          0 9  intended "M"
+          10 9  intended "B"
+
+      STEEP CUT   key "M" (0 9) steps by 9 between pins 1 and 2 (the most is 8)
+      FAIL: 0 wrong doors, 1 steep cut and 0 thin wafers in 2 keys and 1 lock
+
+      """
+    expect run_command("- --max-step 8 --min-wafer 2 --list", input: input)
+      == CommandResult { exit_code: 1, stdout }
+  })
+}
+
+test "a depth over 9 puts spaces in --fill's fault lines, even from an open key" with scenarios {
+  with_tool(() => {
+    (other, shown) = each(("10 9", "0 9"), ("10 ?", "0 9"), ("9 ?", "09"))
+    input = "pins: 2\nkey M: 0 9\nkey B: {other}\nlock Hall: M, B\n"
+    stderr = "STEEP CUT   key \"M\" ({shown}) steps by 9 between pins 1 and 2 (the most is 8)\n"
+    expect run_command("- --max-step 8 --min-wafer 2 --fill 0-9", input: input)
+      == CommandResult { exit_code: 1, stderr }
+  })
+}
