@@ -128,6 +128,13 @@ pub fn Plan.fill(edit self) -> Int? {
   none
 }
 
+// How a fault's line shows a complete key.
+pub fn Plan.label(self, key: Int) -> Text {
+  has_deep_cut = @keys.any(cuts => cuts.any(cut => cut is some(depth) and depth >= 10))
+  cuts = numbers(@pins()).map(pin => "{@cut(key, pin)}")
+  "key \"K #{key}\" ({cuts.join(if has_deep_cut { " " } else { "" })})"
+}
+
 // The plan as a schedule whose keys are named K #0, K #1 and so on.
 pub fn Plan.text(self) -> Text {
   var text = "pins: {@pins()}\n"

@@ -396,6 +396,8 @@ test "--fill matches a model, and what it fills in passes the check" (seed: u64)
       run_command("{options} --fill {plan.low}-{plan.high}", input: noted(plan.text(), seed))
     if plan.has_fault() {
       expect outcome.exit_code == 1 and outcome.stdout == "" and outcome.stderr != ""
+      labels = plan.complete().sum(key => outcome.stderr.count(plan.label(key)))
+      expect labels == outcome.stderr.count("key \"")
     } else if plan.fill() is some(key) {
       stderr = "keycheck: no safe bitting for key \"K #{key}\"\n"
       expect outcome == CommandResult { exit_code: 1, stdout: noted(plan.text(), seed), stderr }

@@ -33,8 +33,9 @@ pub data Building {
 fn numbers(count: Int) -> List<Int> { List.filled_by(count, i => Int(i)) }
 fn joined(depths: [Int], separator: Str) -> Text { depths.map(depth => "{depth}").join(separator) }
 
-fn shown(cuts: [Int]) -> Text {
-  joined(cuts, if cuts.any(cut => cut >= 10) { " " } else { "" })
+fn Building.shown(self, cuts: [Int]) -> Text {
+  has_deep_cut = numbers(@keys.size).any(key => @cuts(key).any(cut => cut >= 10))
+  joined(cuts, if has_deep_cut { " " } else { "" })
 }
 
 pub fn Building.key_name(self, key: Int) -> Text { key_names[(key + @first_name) % key_names.size] }
@@ -47,7 +48,7 @@ pub fn Building.cuts(self, key: Int) -> List<Int> {
   @keys[key][..@pins].map(choice => palettes[@palette][choice])
 }
 
-fn Building.label(self, key: Int) -> Text { "key \"{@key_name(key)}\" ({shown(@cuts(key))})" }
+fn Building.label(self, key: Int) -> Text { "key \"{@key_name(key)}\" ({@shown(@cuts(key))})" }
 
 // The lock's keys, in the order that its line gives them.
 pub fn Building.intended(self, lock: Int) -> List<Int> {
@@ -93,7 +94,7 @@ fn Building.lock_section(self, lock: Int, has_list: Bool) -> Text {
     stray = @holders("WRONG", wrong_keys, cuts)
     if stray.size > 0 { wrong += 1 } else if meant.size > 0 { intended += 1 } else { unlisted += 1 }
     holders = (meant + stray).join(", ")
-    listing.add("    {shown(cuts)}  {if holders == "" { "unlisted" } else { holders[..] }}\n")
+    listing.add("    {@shown(cuts)}  {if holders == "" { "unlisted" } else { holders[..] }}\n")
   }
 
   chambers = numbers(@pins).map(pin => {
