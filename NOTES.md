@@ -1,7 +1,7 @@
 # Notes
 
 ## Open questions about the spec
-None.
+1. **Should bittings also get spaces in two cases where no key has a depth over 9?** A schedule can refuse a run of digits for other reasons: a cut with a leading zero, as `12` is refused beside `07 1`, or a `--fill` range that goes over 9. The report and the fault lines still print `12` there, since the rule only names depths.
 
 ## Rules that must always hold
 1. Every listed key that opens a wrong door is named along with that door, and no key is accused of a door that it can't open or is meant to open.
@@ -43,3 +43,4 @@ None.
 - The cuts that I wrote in an open key count toward its safety, so `111??` has no safe bitting. Complete keys aren't held to the rules on worn keys, equal cuts and filing among themselves.
 - Two keys that are listed on just the same locks aren't each other's masters.
 - An open key's written cuts count when deciding whether a run could be one cut. So with two pins, `10 ?` means that `35` and `3?` need spaces.
+- A written depth over 9 in an open key also puts spaces in the fault lines from `--fill`.

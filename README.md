@@ -64,6 +64,8 @@ A lock can still list keys such as `Apt #4` and `#7`. In its list, a `#` is part
 
 `depths` shows what the lock accepts at each pin, with brackets where it has wafers. Any choice of one depth per pin opens it. Each such combination is *wrong* if a listed key that shouldn't open the lock is cut to it, *intended* if only the lock's own keys are, and otherwise *unlisted*. Unlisted combinations don't fail a schedule, but a key that's cut to one later will open that door.
 
+If any key has a depth over 9, every bitting has spaces between its cuts, in the report and in the fault lines from `--fill`.
+
 ## Choosing cuts
 With `--fill LOW-HIGH`, any of a key's cuts may be `?`, as in `35???` or `3 5 ? ? ?`. Such a key is *open*. The tool prints your schedule with each such `?` replaced by a depth from LOW to HIGH. Every other byte stays, even a cut that's outside that range. If HIGH is over 9, every key needs spaces between its cuts. `--fill` can't be used with `--list`.
 

@@ -63,17 +63,17 @@ test "each finding is named, and the schedule fails" with scenarios {
         depths        [1 2 3] [3 5 10] 5
         combinations  9: 3 intended, 2 wrong, 4 unlisted
 
-      WRONG DOOR  key "Master" (135) opens "Front door"
-      WRONG DOOR  key "C" (355) opens "Front door"
-      WRONG DOOR  key "Lost" (335) opens "Front door"
-      WRONG DOOR  key "A" (335) opens "Store"
-      WRONG DOOR  key "B" (155) opens "Store"
-      WRONG DOOR  key "Lost" (335) opens "Store"
+      WRONG DOOR  key "Master" (1 3 5) opens "Front door"
+      WRONG DOOR  key "C" (3 5 5) opens "Front door"
+      WRONG DOOR  key "Lost" (3 3 5) opens "Front door"
+      WRONG DOOR  key "A" (3 3 5) opens "Store"
+      WRONG DOOR  key "B" (1 5 5) opens "Store"
+      WRONG DOOR  key "Lost" (3 3 5) opens "Store"
       STEEP CUT   key "D" (2 10 5) steps by 8 between pins 1 and 2 (the most is 4)
       STEEP CUT   key "D" (2 10 5) steps by 5 between pins 2 and 3 (the most is 4)
       THIN WAFER  lock "Store" needs a wafer of 1 at pin 1, between depths 1 and 2 (the least is 2)
       THIN WAFER  lock "Store" needs a wafer of 1 at pin 1, between depths 2 and 3 (the least is 2)
-      note        key "Lost" (335) isn't meant to open any lock
+      note        key "Lost" (3 3 5) isn't meant to open any lock
       FAIL: 6 wrong doors, 2 steep cuts and 2 thin wafers in 6 keys and 2 locks
 
       """
