@@ -34,6 +34,18 @@ for given in floor none; do
   [ "$(grep -c '?' filled)" = 0 ]
 done
 
+# One open master, over 3,000 rooms that have the first bittings made of 3, 5, 7 and 9.
+awk 'BEGIN {
+  print "pins: 6\nkey GM: ??????"
+  for (n = 0; n < 3000; n++) {
+    cuts = ""
+    for (pin = 0; pin < 6; pin++) cuts = (3 + 2 * (int(n / 4 ^ pin) % 4)) cuts
+    print "key " n ": " cuts "\nlock " n ": GM, " n
+  }
+}' > open
+timeout 20 "$PROGRAM" open --max-step 7 --min-wafer 2 --fill 0-9 > filled
+sed 's/??????/001001/' open | cmp - filled
+
 # The widest range isn't walked through to find that a key has no safe bitting.
 printf 'pins: 3\nkey M: ? ? ?\nkey A: 0 0 0\nlock Office: M, A\nlock Roof: M\n' > open
 code=0
