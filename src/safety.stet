@@ -206,6 +206,11 @@ pub fn lowest_safe(
   proved require key < bittings.size, bittings[key] is none, rules.is_sound(draft, bittings, limits)
   claim rules.is_right_choice(draft, bittings, key, result, range, limits)
 
+  // Memory grows in step with the schedule, however many locks the key is on.
+  claim before Search.lowest(used) {
+    used.hazards.size <= 8 * (draft.locks.size + draft.keys.size + draft.pins)
+  }
+
   search = Search {
     pins: List.filled_by(draft.pins, pin => pin_for(draft, bittings, key, pin, range)),
     hazards: hazards_for(draft, key_locks, bittings, key, limits.min_wafer),
