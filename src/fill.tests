@@ -44,21 +44,27 @@ test "written cuts count toward a run of three, and may be outside the range" {
   expect filled("pins: 4; key A: 1111; key B: 9???; lock X: A") == "1111 9311"
 }
 
-test "each key gets the bitting that a model gives it" (seed: u64) {
-  set_time_limit(120s)
-  for offset in 0..20 {
-    var plan = Plan.from_seed(seed +% u64(offset))
-    if plan.has_fault() { continue }
+fn expect_model_choices(take plan: Plan) {
+  if plan.has_fault() { return }
 
-    range = Range { low: plan.low, high: plan.high }
-    limits = Limits { max_step: plan.max_step, min_wafer: plan.min_wafer }
-    filling = Filling.of(reader.read_draft(plan.text(), range), range, limits)
-    expect filling.stuck == plan.fill()
-    for key in 0..plan.keys.size {
-      expect (filling.bittings[key] is not none) == plan.complete().has(key)
-      if filling.bittings[key] is some(cuts) {
-        expect cuts.map(cut => some(Int(cut))) == plan.keys[key]
-      }
+  range = Range { low: plan.low, high: plan.high }
+  limits = Limits { max_step: plan.max_step, min_wafer: plan.min_wafer }
+  filling = Filling.of(reader.read_draft(plan.text(), range), range, limits)
+  expect filling.stuck == plan.fill()
+  for key in 0..plan.keys.size {
+    expect (filling.bittings[key] is not none) == plan.complete().has(key)
+    if filling.bittings[key] is some(cuts) {
+      expect cuts.map(cut => some(Int(cut))) == plan.keys[key]
     }
   }
+}
+
+test "each key gets the bitting that a model gives it" (seed: u64) {
+  set_time_limit(120s)
+  for offset in 0..20 { expect_model_choices(Plan.from_seed(seed +% u64(offset))) }
+}
+
+test "so does a master of many rooms" (seed: u64) {
+  set_time_limit(120s)
+  expect_model_choices(Plan.with_open_master(seed))
 }

@@ -38,6 +38,14 @@ pub fn Plan.from_seed(seed: u64) -> Plan {
   Plan { keys, locks, low, high, max_step: rng.below(8), min_wafer: rng.below(4) }
 }
 
+// One open master over rooms that have their keys, so that it has many ways to let one of them in.
+pub fn Plan.with_open_master(seed: u64) -> Plan {
+  var rng = random.new(seed), keys: List<List<Int?>> = [List.filled(4, none)]
+  for _ in 0..3 + rng.below(8) { keys.push_unique(List.filled_by(4, _ => some(rng.below(4)))) }
+  locks: List<List<Int>> = numbers(keys.size)[1..].map(key => [0, key])
+  Plan { keys, locks, low: 0, high: 3, max_step: 3, min_wafer: 1 }
+}
+
 pub fn Plan.pins(self) -> Int { @keys[0].size }
 
 pub fn Plan.complete(self) -> List<Int> {

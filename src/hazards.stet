@@ -15,6 +15,10 @@ pub spec fn catches(hazard: [Zone], cuts: [Depth]) -> Bool {
   hazard.size == cuts.size and every pin in 0..cuts.size { hazard[pin].has(cuts[pin]) }
 }
 
+pub spec fn is_caught(hazards: [Hazard], cuts: [Depth]) -> Bool {
+  any hazard in hazards { catches(hazard, cuts) }
+}
+
 pub fn Zone.has(self, depth: Depth) -> Bool {
   match self {
     :near(center, distance) => (depth - center).abs() < distance
@@ -38,6 +42,41 @@ pub fn Zone.skip(self, depth: Depth) -> Depth? {
     :at_least(_) => none
     :among(_) => try depth.checked_add(1)
   }
+}
+
+// The bittings that are shallower than `floor` at this pin, and no deeper at an earlier one.
+fn below_at(floor: [Depth], lower_pin: Size) -> Hazard {
+  require lower_pin < floor.size, floor[lower_pin] > 0
+  claim result.size == floor.size
+  claim every cuts: List<Depth> {
+    if catches(result, cuts) { cuts < floor }
+  }
+
+  List.filled_by(floor.size, pin => {
+    if pin > lower_pin { return Zone.at_least(0) }
+    Zone.at_most(if pin == lower_pin { floor[pin] - 1 } else { floor[pin] })
+  })
+}
+
+// Hazards that catch only bittings that are lower than `floor`. A search that has them starts
+// there.
+pub fn below(floor: [Depth]) -> List<Hazard> {
+  claim result.size <= floor.size
+  claim every hazard in result { hazard.size == floor.size }
+  claim every cuts: List<Depth> {
+    if is_caught(result, cuts) { cuts < floor }
+  }
+
+  var hazards = List<Hazard>()
+  for pin, cut in floor {
+    invariant every cuts: List<Depth> {
+      if is_caught(hazards, cuts) { cuts < floor }
+    }
+
+    if cut > 0 { hazards.push(below_at(floor, pin)) }
+  }
+
+  hazards
 }
 
 // Each bitting that's tried mostly starts like the one before, so this keeps the work for those

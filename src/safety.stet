@@ -1,8 +1,9 @@
 // Turns the rules for a safe bitting into a search.
 part proofs/safety
 
+import ./doors { Door, admit_any, depths_at, intrusions, lets_any_in }
 import ./draft { Bittings, Draft, Range }
-import ./hazards { Hazard, Zone, catches }
+import ./hazards { Hazard, Zone, below, is_caught }
 import ./rules
 import ./schedule { Depth, Limits, Lock }
 import ./search { Pin, Search }
@@ -45,61 +46,6 @@ fn is_master(master_locks: Set<Size>, key_locks: Set<Size>) -> Bool {
   key_locks.size > 0 and master_locks.has_all(key_locks) and not key_locks.has_all(master_locks)
 }
 
-// The depths that the lock accepts at one pin, leaving out its open keys.
-fn depths_at(lock: Lock, bittings: Bittings, pin: Size) -> List<Depth> {
-  claim every depth: Depth {
-    result.has(depth) == rules.has_depth(lock, bittings, pin, depth)
-  }
-
-  var depths = List<Depth>()
-  for key in lock.intended {
-    if bittings[key] is some(cuts) { depths.push_unique(cuts[pin]) }
-  }
-
-  depths
-}
-
-// The bittings that open a lock.
-fn opening(chambers: [List<Depth>]) -> Hazard { chambers.map(depths => Zone.among(depths)) }
-
-// The bittings that, if they were added to a lock, would make it open for the other key.
-fn letting_in(other: [Depth], chambers: [List<Depth>]) -> Hazard {
-  List.filled_by(other.size, pin => {
-    if chambers[pin].has(other[pin]) { Zone.at_least(0) } else { Zone.near(other[pin], 1) }
-  })
-}
-
-// The bittings that would make a wrong door of this lock.
-fn door_hazards(draft: Draft, bittings: Bittings, key: Size, lock: Lock) -> List<Hazard> {
-  proved require rules.is_for(bittings, draft)
-  claim every hazard in result { hazard.size == draft.pins }
-  claim every cuts: List<Depth> {
-    if cuts.size == draft.pins {
-      is_caught(result, cuts) == makes_wrong_door(lock, bittings, key, cuts)
-    }
-  }
-
-  chambers = List.filled_by(draft.pins, pin => depths_at(lock, bittings, pin))
-  if not lock.intended.has(key) { return [opening(chambers)] }
-
-  var hazards = List<Hazard>()
-  for other, bitting in bittings {
-    invariant every cuts: List<Depth> {
-      is_caught(hazards, cuts) == any done in 0..other {
-        bittings[done] is some(done_cuts)
-          and not lock.intended.has(done)
-          and lets_in(lock, bittings, cuts, done_cuts)
-      }
-    }
-
-    if bitting is some(other_cuts) and not lock.intended.has(other) {
-      hazards.push(letting_in(other_cuts, chambers))
-    }
-  }
-
-  hazards
-}
-
 // The bittings that wear or a file could confuse with the other key.
 fn key_hazards(
   other: [Depth],
@@ -107,6 +53,7 @@ fn key_hazards(
   own_locks: Set<Size>,
   min_wafer: Depth,
 ) -> List<Hazard> {
+  claim result.size <= 3
   claim every hazard in result { hazard.size == other.size }
   claim every cuts: List<Depth> {
     if cuts.size == other.size {
@@ -145,6 +92,7 @@ fn pin_for(draft: Draft, bittings: Bittings, key: Size, pin: Size, range: Range)
   Pin { low: written else range.low, high: written else range.high, stacked }
 }
 
+// All of the key's hazards, apart from letting another key in.
 fn hazards_for(
   draft: Draft,
   key_locks: [Set<Size>],
@@ -155,11 +103,12 @@ fn hazards_for(
   proved require rules.is_for(bittings, draft),
     are_locks_by_key(key_locks, draft),
     key < bittings.size
+  claim result.size <= draft.locks.size + 3 * bittings.size
   claim every hazard in result { hazard.size == draft.pins }
   claim every cuts: List<Depth> {
     if cuts.size == draft.pins {
       is_caught(result, cuts)
-        == (breaks_a_door(draft.locks, bittings, key, cuts)
+        == (opens_other_lock(draft.locks, bittings, key, cuts)
           or is_confusable(draft, bittings, bittings.size, key, cuts, min_wafer))
     }
   }
@@ -168,18 +117,18 @@ fn hazards_for(
   for at, lock in draft.locks {
     invariant every cuts: List<Depth> {
       if cuts.size == draft.pins {
-        is_caught(hazards, cuts) == breaks_a_door(draft.locks[..at], bittings, key, cuts)
+        is_caught(hazards, cuts) == opens_other_lock(draft.locks[..at], bittings, key, cuts)
       }
     }
 
-    hazards.append(door_hazards(draft, bittings, key, lock))
+    if not lock.intended.has(key) { hazards.push(doors.opening(lock, bittings, draft.pins)) }
   }
 
   for other, bitting in bittings {
     invariant every cuts: List<Depth> {
       if cuts.size == draft.pins {
         is_caught(hazards, cuts)
-          == (breaks_a_door(draft.locks, bittings, key, cuts)
+          == (opens_other_lock(draft.locks, bittings, key, cuts)
             or is_confusable(draft, bittings, other, key, cuts, min_wafer))
       }
     }
@@ -191,6 +140,58 @@ fn hazards_for(
   }
 
   hazards
+}
+
+spec fn is_wanted(search: Search, own_doors: [Door], bittings: Bittings, cuts: [Depth]) -> Bool {
+  search.allows(cuts) and not admit_any(own_doors, bittings, cuts)
+}
+
+// Returns the search's lowest bitting that lets no other key in. There are too many ways to do that
+// to list them all, so this starts with the widest, and adds others as its answers run into them.
+fn lowest_letting_none_in(
+  take search: Search,
+  own_doors: [Door],
+  bittings: Bittings,
+) -> List<Depth>? {
+  proved require every bitting in bittings {
+    if bitting is some(cuts) { cuts.size == search.pins.size }
+  }
+
+  claim if result is some(found) { is_wanted(old search, own_doors, bittings, found) }
+  claim every goal: List<Depth> {
+    if is_wanted(old search, own_doors, bittings, goal) { result is some(found) and found <= goal }
+  }
+
+  claim before Search.lowest(used) {
+    used.hazards.size <= (old search).hazards.size + 5 * bittings.size + (old search).pins.size
+  }
+
+  spec given = search
+  pins = search.pins.size
+  search.hazards.append(intrusions(own_doors, bittings, [], pins))
+  lasting = search.hazards.size
+  loop {
+    invariant search.pins == given.pins and search.limits == given.limits
+    invariant given.hazards.size <= lasting <= search.hazards.size
+    invariant search.hazards[..given.hazards.size] == given.hazards
+    invariant every goal: List<Depth> {
+      if is_wanted(given, own_doors, bittings, goal) { not is_caught(search.hazards, goal) }
+    }
+
+    cuts = try search.lowest()
+    prove every goal: List<Depth> {
+      if is_wanted(given, own_doors, bittings, goal) { cuts <= goal }
+    }
+
+    missed = intrusions(own_doors, bittings, cuts, pins)
+    if missed.is_empty() { return cuts }
+
+    // What's dropped here only saved time, since the search goes on from `cuts`.
+    if search.hazards.size > lasting + 3 * bittings.size { search.hazards.truncate(lasting) }
+
+    // allow(slow-guard): each search goes through all of the hazards anyway.
+    search.hazards.append(missed + below(cuts))
+  }
 }
 
 // Returns an open key's lowest safe bitting.
@@ -217,11 +218,13 @@ pub fn lowest_safe(
     limits,
   }
 
+  own_doors = doors.doors_of(draft, bittings, key)
   prove every cuts: List<Depth> {
-    search.allows(cuts) == rules.is_safe(draft, bittings, key, cuts, range, limits)
+    is_wanted(search, own_doors, bittings, cuts)
+      == rules.is_safe(draft, bittings, key, cuts, range, limits)
   } by {
     allows_just_the_safe(search, draft, bittings, key, range, cuts)
   }
 
-  search.lowest()
+  lowest_letting_none_in(search, own_doors, bittings)
 }

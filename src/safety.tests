@@ -16,5 +16,8 @@ fn open_master(rooms: Int) -> Draft {
 test "a master's hazards grow in step with its rooms" {
   rooms = each(10, 300)
   draft = open_master(rooms)
-  expect hazards_for(draft, locks_by_key(draft), draft.bittings(), 0, 2).size <= 5 * rooms
+  bittings = draft.bittings()
+  hazards = hazards_for(draft, locks_by_key(draft), bittings, 0, 2)
+    + intrusions(doors.doors_of(draft, bittings, 0), bittings, [], draft.pins)
+  expect hazards.size <= 5 * rooms
 }

@@ -46,6 +46,20 @@ awk 'BEGIN {
 timeout 20 "$PROGRAM" open --max-step 7 --min-wafer 2 --fill 0-9 > filled
 sed 's/??????/001001/' open | cmp - filled
 
+# With these scattered rooms, every master lets some key in, in more ways than the search keeps.
+awk 'BEGIN {
+  print "pins: 11\nkey GM: ???????????"
+  for (n = 0; n < 500; n++) {
+    cuts = ""
+    for (pin = 0; pin < 11; pin++) { state = (75 * state + 74) % 65537; cuts = cuts (3 + 2 * (state % 4)) }
+    print "key " n ": " cuts "\nlock " n ": GM, " n
+  }
+}' > open
+code=0
+timeout 20 "$PROGRAM" open --max-step 7 --min-wafer 2 --fill 3-9 > out 2> err || code=$?
+[ "$code" = 1 ]
+grep -qF 'no safe bitting for key "GM"' err
+
 # The widest range isn't walked through to find that a key has no safe bitting.
 printf 'pins: 3\nkey M: ? ? ?\nkey A: 0 0 0\nlock Office: M, A\nlock Roof: M\n' > open
 code=0

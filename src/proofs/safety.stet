@@ -1,20 +1,11 @@
 // Lemmas that tie a search's pins and hazards to the rules.
 part of safety
 
-// Whether the lock would open for `other` once it also accepted `cuts`.
-spec fn lets_in(lock: Lock, bittings: Bittings, cuts: [Depth], other: [Depth]) -> Bool {
-  cuts.size == other.size and every pin in 0..cuts.size {
-    cuts[pin] == other[pin] or rules.has_depth(lock, bittings, pin, other[pin])
-  }
-}
-
 spec fn makes_wrong_door(lock: Lock, bittings: Bittings, key: Size, cuts: [Depth]) -> Bool {
-  if not lock.intended.has(key) { return rules.opens(lock, bittings, cuts) }
-
-  any other in 0..bittings.size {
-    bittings[other] is some(other_cuts)
-      and not lock.intended.has(other)
-      and lets_in(lock, bittings, cuts, other_cuts)
+  if lock.intended.has(key) {
+    lets_any_in(lock, bittings, cuts)
+  } else {
+    rules.opens(lock, bittings, cuts)
   }
 }
 
@@ -22,10 +13,6 @@ spec fn is_stacked(locks: [Lock], bittings: Bittings, key: Size, pin: Int, depth
   any lock in locks {
     lock.intended.has(key) and rules.has_depth(lock, bittings, pin, depth)
   }
-}
-
-spec fn is_caught(hazards: [Hazard], cuts: [Depth]) -> Bool {
-  any hazard in hazards { catches(hazard, cuts) }
 }
 
 spec fn are_pins(pins: [Pin], draft: Draft, bittings: Bittings, key: Size, range: Range) -> Bool {
@@ -38,8 +25,14 @@ spec fn are_pins(pins: [Pin], draft: Draft, bittings: Bittings, key: Size, range
   }
 }
 
-spec fn breaks_a_door(locks: [Lock], bittings: Bittings, key: Size, cuts: [Depth]) -> Bool {
-  any lock in locks { makes_wrong_door(lock, bittings, key, cuts) }
+spec fn opens_other_lock(locks: [Lock], bittings: Bittings, key: Size, cuts: [Depth]) -> Bool {
+  any lock in locks {
+    not lock.intended.has(key) and rules.opens(lock, bittings, cuts)
+  }
+}
+
+spec fn lets_another_in(locks: [Lock], bittings: Bittings, key: Size, cuts: [Depth]) -> Bool {
+  any lock in locks { lock.intended.has(key) and lets_any_in(lock, bittings, cuts) }
 }
 
 // Whether the cuts break rule 2 or 4 against one of the first `count` keys.
@@ -93,11 +86,12 @@ proof fn allows_just_the_safe(
   require are_pins(search.pins, draft, bittings, key, range)
   require if cuts.size == draft.pins {
     is_caught(search.hazards, cuts)
-      == (breaks_a_door(draft.locks, bittings, key, cuts)
+      == (opens_other_lock(draft.locks, bittings, key, cuts)
         or is_confusable(draft, bittings, bittings.size, key, cuts, search.limits.min_wafer))
   }
 
-  claim search.allows(cuts) == rules.is_safe(draft, bittings, key, cuts, range, search.limits)
+  claim (search.allows(cuts) and not lets_another_in(draft.locks, bittings, key, cuts))
+    == rules.is_safe(draft, bittings, key, cuts, range, search.limits)
 
   if cuts.size == draft.pins {
     added = bittings.with_item_at(key, cuts)
