@@ -2,6 +2,7 @@
 part proofs/fill
 
 import ./draft { Bittings, Draft, Range }
+import ./peers
 import ./rules
 import ./safety
 import ./schedule { Depth, Limits }
@@ -31,6 +32,16 @@ fn next_key(bittings: Bittings, key_locks: [Set<Size>]) -> Size? {
   next
 }
 
+// Where the key's search can start. It's empty, and so below any bitting, if the key has no peer.
+fn floor_for(draft: Draft, key_locks: [Set<Size>], bittings: Bittings, key: Size) -> List<Depth> {
+  proved require safety.are_locks_by_key(key_locks, draft), rules.is_for(bittings, draft)
+  proved require key < bittings.size
+  claim result.size == 0 or is_from_peer(draft, bittings, key, result)
+
+  peer = peers.latest_peer(draft, key_locks, key) else return []
+  bittings[peer] else panic("a peer goes first")
+}
+
 pub fn Filling.of(draft: Draft, range: Range, limits: Limits) -> Filling {
   proved require rules.is_sound(draft, draft.bittings(), limits)
   claim rules.is_filled_in_turn(draft, result.bittings, result.stuck, range, limits)
@@ -43,7 +54,9 @@ pub fn Filling.of(draft: Draft, range: Range, limits: Limits) -> Filling {
     invariant rules.is_for(bittings, draft) and rules.is_sound(draft, bittings, limits)
     invariant is_partly_filled(draft, bittings, range, limits)
 
-    choice = safety.lowest_safe(draft, key_locks, bittings, key, range, limits)
+    floor = floor_for(draft, key_locks, bittings, key)
+    proof nothing_safe_is_skipped(draft, bittings, key, floor, range, limits)
+    choice = safety.lowest_safe(draft, key_locks, bittings, key, floor, range, limits)
     proof turn_is_taken(draft, bittings, key, choice, range, limits)
     bittings[key] = choice else return Filling { bittings, stuck: key }
   }

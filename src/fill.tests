@@ -68,3 +68,8 @@ test "so does a master of many rooms" (seed: u64) {
   set_time_limit(120s)
   expect_model_choices(Plan.with_open_master(seed))
 }
+
+test "so does each of many rooms that are alike" (seed: u64) {
+  set_time_limit(120s)
+  expect_model_choices(Plan.with_like_rooms(seed))
+}

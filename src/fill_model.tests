@@ -46,6 +46,24 @@ pub fn Plan.with_open_master(seed: u64) -> Plan {
   Plan { keys, locks, low: 0, high: 3, max_step: 3, min_wafer: 1 }
 }
 
+// Open room keys under either or both of two masters. Some share a door, and some are on the hall.
+pub fn Plan.with_like_rooms(seed: u64) -> Plan {
+  var rng = random.new(seed), keys: List<List<Int?>> = [[2, 0, 2], [2, 4, 2]]
+  var locks: List<List<Int>> = [[0]]
+  for room in 2..4 + rng.below(6) {
+    keys.push([if rng.below(4) == 0 { some(4) } else { none }, none, none])
+    if rng.below(4) == 0 { locks[0].push(room) }
+    if rng.below(4) == 0 {
+      locks[locks.size - 1].push_unique(room)
+    } else {
+      masters: List<List<Int>> = [[0], [1], [0, 1]]
+      locks.push(masters[rng.below(3)] + [room])
+    }
+  }
+
+  Plan { keys, locks, low: 0, high: 5, max_step: 4, min_wafer: rng.below(3) }
+}
+
 pub fn Plan.pins(self) -> Int { @keys[0].size }
 
 pub fn Plan.complete(self) -> List<Int> {

@@ -150,11 +150,17 @@ spec fn is_wanted(search: Search, own_doors: [Door], bittings: Bittings, cuts: [
 // to list them all, so this starts with the widest, and adds others as its answers run into them.
 fn lowest_letting_none_in(
   take search: Search,
+  floor: [Depth],
   own_doors: [Door],
   bittings: Bittings,
 ) -> List<Depth>? {
   proved require every bitting in bittings {
     if bitting is some(cuts) { cuts.size == search.pins.size }
+  }
+
+  proved require floor.size == 0 or floor.size == search.pins.size
+  proved require every goal: List<Depth> {
+    if is_wanted(search, own_doors, bittings, goal) { floor <= goal }
   }
 
   claim if result is some(found) { is_wanted(old search, own_doors, bittings, found) }
@@ -163,12 +169,12 @@ fn lowest_letting_none_in(
   }
 
   claim before Search.lowest(used) {
-    used.hazards.size <= (old search).hazards.size + 5 * bittings.size + (old search).pins.size
+    used.hazards.size <= (old search).hazards.size + 5 * bittings.size + 2 * (old search).pins.size
   }
 
   spec given = search
   pins = search.pins.size
-  search.hazards.append(intrusions(own_doors, bittings, [], pins))
+  search.hazards.append(intrusions(own_doors, bittings, [], pins) + below(floor))
   lasting = search.hazards.size
   loop {
     invariant search.pins == given.pins and search.limits == given.limits
@@ -194,17 +200,23 @@ fn lowest_letting_none_in(
   }
 }
 
-// Returns an open key's lowest safe bitting.
+// Returns an open key's lowest safe bitting, which is known not to be below `floor`.
 pub fn lowest_safe(
   draft: Draft,
   key_locks: [Set<Size>],
   bittings: Bittings,
   key: Size,
+  floor: [Depth],
   range: Range,
   limits: Limits,
 ) -> List<Depth>? {
   proved require rules.is_for(bittings, draft), are_locks_by_key(key_locks, draft)
   proved require key < bittings.size, bittings[key] is none, rules.is_sound(draft, bittings, limits)
+  proved require floor.size == 0 or floor.size == draft.pins
+  proved require every cuts: List<Depth> {
+    if rules.is_safe(draft, bittings, key, cuts, range, limits) { floor <= cuts }
+  }
+
   claim rules.is_right_choice(draft, bittings, key, result, range, limits)
 
   // Memory grows in step with the schedule, however many locks the key is on.
@@ -226,5 +238,5 @@ pub fn lowest_safe(
     allows_just_the_safe(search, draft, bittings, key, range, cuts)
   }
 
-  lowest_letting_none_in(search, own_doors, bittings)
+  lowest_letting_none_in(search, floor, own_doors, bittings)
 }

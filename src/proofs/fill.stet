@@ -53,3 +53,38 @@ proof fn turn_is_taken(
     }
   }
 }
+
+spec fn is_from_peer(draft: Draft, bittings: Bittings, key: Size, floor: [Depth]) -> Bool {
+  any peer in 0..bittings.size {
+    peers.are_peers(draft, peer, key) and bittings[peer] == floor
+  }
+}
+
+proof fn nothing_safe_is_skipped(
+  draft: Draft,
+  bittings: Bittings,
+  key: Size,
+  floor: List<Depth>,
+  range: Range,
+  limits: Limits,
+) {
+  require is_partly_filled(draft, bittings, range, limits)
+  require key < bittings.size, bittings[key] is none
+  require floor.size == 0 or is_from_peer(draft, bittings, key, floor)
+  claim floor.size == 0 or floor.size == draft.pins
+  claim every cuts: List<Depth> {
+    if rules.is_safe(draft, bittings, key, cuts, range, limits) { floor <= cuts }
+  }
+
+  prove every peer in 0..bittings.size {
+    every cuts: List<Depth> {
+      if peers.are_peers(draft, peer, key)
+          and bittings[peer] == floor
+          and rules.is_safe(draft, bittings, key, cuts, range, limits) {
+        floor <= cuts
+      }
+    }
+  } by {
+    peers.was_safe_for_peer(draft, bittings, peer, key, cuts, range, limits)
+  }
+}
