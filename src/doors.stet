@@ -86,15 +86,7 @@ pub fn doors_of(draft: Draft, bittings: Bittings, key: Size) -> List<Door> {
   }
 
   var doors = List<Door>()
-  for at, lock in draft.locks {
-    invariant every cuts: List<Depth> {
-      if cuts.size == draft.pins {
-        admit_any(doors, bittings, cuts) == any done in draft.locks[..at] {
-          done.intended.has(key) and lets_any_in(done, bittings, cuts)
-        }
-      }
-    }
-
+  for lock in draft.locks {
     if lock.intended.has(key) { doors.push(Door.of(lock, draft, bittings)) }
   }
 
@@ -171,10 +163,6 @@ pub fn intrusions(doors: [Door], bittings: Bittings, start: [Depth], pins: Size)
 
   var hazards = List<Hazard>()
   for other, bitting in bittings {
-    invariant every cuts: List<Depth> {
-      if is_caught(hazards, cuts) { admit_any(doors, bittings, cuts) }
-    }
-
     other_cuts = bitting else continue
     door = closest_door(doors, start, other, other_cuts) else continue
     hazards.push(doors[door].letting_in(other_cuts))

@@ -52,6 +52,8 @@ pub fn Filling.of(draft: Draft, range: Range, limits: Limits) -> Filling {
   while next_key(bittings, key_locks) is some(key) {
     // Each search only looks for faults that its own key would add.
     invariant rules.is_for(bittings, draft) and rules.is_sound(draft, bittings, limits)
+
+    // Each key so far got its lowest safe bitting, so a later one can start from its peer's.
     invariant is_partly_filled(draft, bittings, range, limits)
 
     floor = floor_for(draft, key_locks, bittings, key)

@@ -69,10 +69,6 @@ pub fn below(floor: [Depth]) -> List<Hazard> {
 
   var hazards = List<Hazard>()
   for pin, cut in floor {
-    invariant every cuts: List<Depth> {
-      if is_caught(hazards, cuts) { cuts < floor }
-    }
-
     if cut > 0 { hazards.push(below_at(floor, pin)) }
   }
 

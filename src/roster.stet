@@ -20,11 +20,7 @@ pub fn Roster.of(key_names: List<Text>) -> Roster {
   claim result.key_names == key_names
 
   var outlines = SortedMap.new<Text, ()>()
-  for at, name in key_names {
-    invariant are_outlines_of(outlines, key_names[..at])
-
-    _ = outlines.put(names.outline(name), ())
-  }
+  for name in key_names { _ = outlines.put(names.outline(name), ()) }
 
   Roster { key_names, outlines }
 }

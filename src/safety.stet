@@ -177,22 +177,16 @@ fn lowest_letting_none_in(
   search.hazards.append(intrusions(own_doors, bittings, [], pins) + below(floor))
   lasting = search.hazards.size
   loop {
-    invariant search.pins == given.pins and search.limits == given.limits
-    invariant given.hazards.size <= lasting <= search.hazards.size
     invariant search.hazards[..given.hazards.size] == given.hazards
     invariant every goal: List<Depth> {
       if is_wanted(given, own_doors, bittings, goal) { not is_caught(search.hazards, goal) }
     }
 
     cuts = try search.lowest()
-    prove every goal: List<Depth> {
-      if is_wanted(given, own_doors, bittings, goal) { cuts <= goal }
-    }
-
     missed = intrusions(own_doors, bittings, cuts, pins)
     if missed.is_empty() { return cuts }
 
-    // What's dropped here only saved time, since the search goes on from `cuts`.
+    // Keeping a few rounds' worth saves time. None is needed, since the search goes on from `cuts`.
     if search.hazards.size > lasting + 3 * bittings.size { search.hazards.truncate(lasting) }
 
     // allow(slow-guard): each search goes through all of the hazards anyway.

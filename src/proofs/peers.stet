@@ -50,22 +50,6 @@ proof fn pairs_carry_over(draft: Draft, turn: Size, from: Size, to: Size, a: [Si
   require are_own_locks(a, draft, from, to), are_own_locks(b, draft, to, from)
   require are_paired(draft, turn, a, b)
   claim carries_over(draft, turn, from, to)
-
-  prove every at in 0..a.size { a.has(a[at]) and b.has(b[at]) }
-  prove every index in 0..draft.locks.size {
-    any like in draft.locks {
-      like.intended.has(to) == draft.locks[index].intended.has(from)
-        and are_alike(draft, draft.locks[index], like, turn)
-    }
-  } by {
-    if a.find(index) is some(at) {
-      prove are_alike(draft, draft.locks[index], draft.locks[b[at]], turn)
-    } else if b.find(index) is some(at) {
-      prove are_alike(draft, draft.locks[index], draft.locks[a[at]], turn)
-    } else {
-      prove are_alike(draft, draft.locks[index], draft.locks[index], turn)
-    }
-  }
 }
 
 // Whether each key that has cuts in `before` has the same ones in `now`.
@@ -134,7 +118,6 @@ pub proof fn was_safe_for_peer(
   claim rules.is_safe(draft, before, peer, cuts, range, limits)
 
   spec with_peer = before.with_item_at(peer, cuts)
-  spec with_key = now.with_item_at(key, cuts)
   prove is_earlier(before, now) and rules.is_for(before, draft)
   prove every lock in draft.locks {
     every like in draft.locks {
@@ -148,14 +131,6 @@ pub proof fn was_safe_for_peer(
     fault_carries_over(lock, like, before, now, peer, key, cuts, limits.min_wafer)
   }
 
-  prove with_key[key] == cuts and not rules.is_steep(cuts, limits.max_step)
-  prove every other in 0..before.size {
-    if before[other] is some(other_cuts) {
-      with_key[other] == other_cuts and not rules.is_steep(other_cuts, limits.max_step)
-    }
-  }
-
-  prove rules.is_sound(draft, with_peer, limits)
   prove every other in 0..before.size {
     if before[other] is some(other_cuts) {
       rules.is_apart(draft, peer, cuts, other, other_cuts, limits.min_wafer)
