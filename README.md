@@ -39,9 +39,9 @@ A `pins`, `key` or `lock` line can end with a note:
 
     pins: 5  # the old cylinders
     key Office: 55443  # two copies, one in the safe
-    lock Office: Master, Office  #upstairs: second door
+    lock Office: Master, Office  # upstairs: second door
 
-A note starts at the first `#` after the line's first colon that has a space or a tab just before it, and runs to the end of the line. It may have whatever a comment may have. What comes before it has to be a complete entry. Notes never appear in the report, and `--fill` keeps them as they are, even if they have a `?`.
+A note starts at the first `#` after the line's first colon that has a space or a tab just before it, unless that's part of a listed key's name. It runs to the end of the line. It may have whatever a comment may have. What comes before it has to be a complete entry. Notes never appear in the report, and `--fill` keeps them as they are, even if they have a `?`.
 
 A lock can still list keys such as `Apt #4` and `#7`. In its list, a `#` is part of a name if some key's name begins with the text from the last comma, or else the colon, through that `#`. Any space before a `#` is ignored in that comparison. A later `#` may then start the note, as in `lock Four: Master, Apt #4 # repin`. The whole name has to match a key as usual, so `Apt #5` is refused as an unknown key, and so is `Apt #4` where the key is `Apt#4`.
 
@@ -116,6 +116,23 @@ Add an open floor master, an open key for each room, and their locks:
 
 The floor master is on the most locks, so it's filled first. Added to filled.txt, these get 72243, 72215 and 72246.
 
+### Time and memory
+These were measured with `--max-step 7 --min-wafer 2 --fill 0-9`. Each room has one lock, which also lists the grand master.
+
+| The keys | Rooms | Time | Memory |
+|-|-|-|-|
+| The master `313524`, and a `??????` key for each room | 1,000 | 0.3 s | 3 MB |
+| | 2,000 | 1.3 s | 4 MB |
+| | 4,000 | 5 s | 8 MB |
+| The master `6758493`, and a `???????` key for each room | 8,000 | 22 s | 18 MB |
+| A `??????` master, over room keys that are already cut | 1,000 | 0.04 s | 3 MB |
+| | 3,000 | 0.4 s | 7 MB |
+| The same with eight pins | 12,000 | 14 s | 29 MB |
+| Eight pins, and in each room a complete key of its own beside a `????????` one | 1,000 | 14 s | 5 MB |
+| | 2,000 | 60 s | 8 MB |
+
+For these keys, the time grows with about the square of the number of rooms, and memory in step with it. The last kind is slower because no two rooms are alike. A key's search can go on from an earlier key's bitting only if the two have the same written cuts, and their locks have the same complete keys and masters. Otherwise it starts from the lowest cuts. Keys with dozens of open pins can be slow even in a small schedule.
+
 ## What's proved
 For any schedule that the reader accepts:
 - Each key has the name and the cuts that its line gives, and a cut is open only where the line has a `?`. Without `--fill`, none is open. Each lock has its line's name, and just the keys that the line names. The number of pins is the one that's written.
@@ -140,19 +157,20 @@ For `--fill`, with any range:
 - Written cuts are kept, and each chosen depth is in the range. Even if filling stops early, the keys that have bittings have no wrong door, steep cut or thin wafer among themselves. That leaves out the keys that are still open, so check again once they have cuts.
 - What's printed is your schedule, byte for byte, notes included. Only a filled key's `?` cuts can change, and only to the depths that were chosen for it.
 - It exits with 0 only after the whole schedule has been written.
+- The list of dangers that a key's search has to avoid never has more than eight for each key, lock and pin, however many locks the key is on. The rest of the memory is only measured.
 
 The proofs don't cover reading the file or the command line, or printing the report and messages. They trust Stet's libraries to split text into lines and words. They say nothing of a run that crashes, as it would if memory ran out, or of how long a run takes.
 
 ## What's only tested, or checked as it runs
 - Which names count as blank, which count as the same, and how they're compared up to a `#`, is tested. The proofs use the program's own answers to all three. So it's only tested, on generated names that begin with one another, that a listed name is never cut short and taken for another key.
 - That a well-formed schedule is accepted is tested, and so is the message for each kind of bad line. Generated schedules are also spoiled by one slip at a time, and each has to be refused.
-- That a note doesn't get a good entry refused, change a bad one's message or appear in the report is tested. The generated schedules have notes, for the check and for `--fill`.
+- That, within the limits under "Notes", a note doesn't get a good entry refused, change a bad one's message or appear in the report is tested. The generated schedules have notes, for the check and for `--fill`.
 - That a run of digits is refused where it could be one cut is tested. The proofs count it as a complete entry.
-- Reading the command line and the file, printing the report, and the other exit codes are tested. So are the order of the findings, and that each is printed once.
+- Reading the command line and the file, printing the report, and the other exit codes are tested. So are the order of the findings, that each is printed once, and when bittings have spaces.
 - The whole report, with and without `--list`, is compared with a slow model's. Its schedules have up to 8 pins, 10 keys and 6 locks, with depths over 9, lines in any order and names that are spelled in several ways.
 - That the text from `--fill` passes the ordinary check is checked on every run. Before the tool exits with 0, it reads that text back and checks it under the same limits. It would crash rather than print one that fails.
 - That every chosen depth is written into the schedule, that open keys on equally many locks are filled in line order, and which key the "no safe bitting" message names are tested. So are the lines that `--fill` gives for faults, and asking for spaces when the range goes over 9.
-- The choices and the output of `--fill` are compared with a slow model's, on schedules of up to 4 pins, 7 keys and 5 locks.
-- Filling a six-pin building with 500 open keys is tested. It takes about 0.1 seconds with keys such as `57????`, and 1 or 2 seconds if they're all `??????`. The time grows with the square of the number of keys, so 8,000 take about half a minute.
+- The choices and the output of `--fill` are compared with a slow model's, on schedules of up to 4 pins, 11 keys and 10 locks. Some have a master over many rooms, or many rooms that are alike.
+- Filling 4,000 fully open rooms under one master is tested, with a time limit. So are 2,000 under floor masters, 1,000 with two keys each, and one open master over 3,000 rooms. The figures under "Time and memory" were measured by hand.
 - That every key has one cut per pin, and that every lock names real keys, is checked again on each run before the schedule is used. So is that a lock's depths are in order and have no repeats, which the proofs about wafers and combinations rely on.
 - A schedule of 4,097 keys and 4,097 locks is tested, as are a million combinations and 15,000 findings. Every key is tried in every lock, so 30,000 of each take about 5 seconds.

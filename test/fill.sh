@@ -21,7 +21,7 @@ building() {
   }'
 }
 
-# The first takes about 0.1 s and the second 1 s. The time limit allows for a slow machine.
+# Each takes under a second. The time limit allows for a slow machine.
 for given in floor none; do
   building $given > open
   timeout 20 "$PROGRAM" open --max-step 7 --min-wafer 2 --fill 0-9 > filled
