@@ -1,8 +1,5 @@
 # Notes
 
-## Open questions about the spec
-1. **Should bittings also get spaces in two cases where no key has a depth over 9?** A schedule can refuse a run of digits for other reasons: a cut with a leading zero, as `12` is refused beside `07 1`, or a `--fill` range that goes over 9. The report and the fault lines still print `12` there, since the rule only names depths.
-
 ## Rules that must always hold
 1. Every listed key that opens a wrong door is named along with that door, and no key is accused of a door that it can't open or is meant to open.
 2. Every combination that a lock accepts is accounted for, exactly once.
@@ -17,30 +14,31 @@
 11. A key's name in a lock's list is never cut short and taken for another key.
 
 ## Other rules
-- A key that no lock names is complete. It's checked like any other key, and the report points it out.
-- The ordinary check has no shallowest or deepest cut.
-- All of a schedule's locks have the same number of pins.
-- Names match whatever their case, spacing and invisible characters, so `Grand Master` and `grand  master` are one key. A character that's drawn as a blank, such as blank braille, is a space. The Turkish ı and İ don't match I and i. A key and a lock can share a name.
-- A name needs a character that can be seen. One that has only zero-width spaces, blank fillers or bare accents counts as missing.
-- No name can have a colon, and a key's name can't have a comma.
-- A `pins`, `key` or `lock` line with a lone `#` before its first colon is told that a colon may be missing, whatever else is wrong with its name. A line that starts with any other word isn't an entry.
-- Two keys or two locks with one name, a second `pins` line, and a key that's listed twice for one lock are all refused.
-- A schedule with no key or no lock is incomplete, and so is a lock with no keys.
+These are the ones that neither SPEC.md nor README.md gives.
+
+### Reading a schedule
 - A schedule has to be UTF-8, with no control characters but tabs, even in its comments and notes. Marks that change the direction of text count as control characters, and the replacement character U+FFFD counts as damage.
-- A `pins`, `key` or `lock` line may end with a note. It starts at the first `#` after the line's first colon that has a space or a tab just before it and isn't part of a listed key's name. It never appears in the report.
-- A key whose cuts are unreadable still counts when deciding whether a `#` is part of a name.
-- Only an ordinary space or a tab lets a `#` start a note. A no-break space or a wide space doesn't.
-- What comes before a note has to be a complete entry, and is refused with the message that it would get without the note.
-- A `?` in a note isn't a cut, so `--fill` leaves it alone.
-- Two keys may have the same cuts. They count as one combination, and each opens the other's doors.
+- A schedule is refused if it has no key or no lock, two keys or two locks with one name, or a second `pins` line. So is a lock that lists no keys, or lists one twice.
+- Each bad line is reported once, for the first mistake that's found in it. A `pins`, `key` or `lock` line with a lone `#` before its first colon is told that a colon may be missing, whatever else is wrong with its name. A line that starts with any other word isn't an entry.
+- All of a schedule's locks have the same number of pins.
 - A depth is a whole number from 0. In a one-pin schedule, `12` is a single cut.
+- Only an ordinary space or a tab lets a `#` start a note. A no-break space or a wide space doesn't.
+
+### Names
+- Names match whatever their case, spacing and invisible characters, so `Grand Master` and `grand  master` are one key. A character that's drawn as a blank, such as blank braille, is a space. The Turkish ı and İ don't match I and i. A key and a lock can share a name.
+- A name needs a character that can be seen, so one that has only zero-width spaces, blank fillers or bare accents counts as missing. No name can have a colon, and a key's name can't have a comma.
+- A key whose cuts are unreadable still counts when deciding whether a `#` is part of a name.
+
+### The check and its report
+- A key that no lock names is complete. It's checked like any other key, and the report points it out.
+- Two keys may have the same cuts. They count as one combination, and each opens the other's doors.
+- The ordinary check has no shallowest or deepest cut.
 - Pins are numbered from 1, in the order that the cuts are written.
 - A wafer's thickness is the difference between two neighboring depths that a lock accepts at one pin.
 - Only listed keys are held to the allowed step. An unlisted combination is counted even if it's too steep to cut.
-- Each bad line is reported once, for the first mistake that's found in it.
-- With `--fill`, a fault among the complete keys exits with 1 and prints no schedule, even if no key is open.
+- Only a key's depth over 9 puts spaces in printed bittings. A leading zero or a `--fill` range doesn't, even where it gets a run of digits refused.
+
+### Filling
+- A fault among the complete keys stops `--fill` even if no key is open.
 - A lock whose keys are all still open accepts nothing until one of them is filled.
-- The cuts that I wrote in an open key count toward its safety, so `111??` has no safe bitting. Complete keys aren't held to the rules on worn keys, equal cuts and filing among themselves.
-- Two keys that are listed on just the same locks aren't each other's masters.
-- An open key's written cuts count when deciding whether a run could be one cut. So with two pins, `10 ?` means that `35` and `3?` need spaces.
-- A written depth over 9 in an open key also puts spaces in the fault lines from `--fill`.
+- The cuts that I wrote in an open key count like any others. So `111??` has no safe bitting, and with two pins, `10 ?` means that `35` and `3?` need spaces, and puts spaces in the fault lines.
