@@ -102,7 +102,7 @@ fn Door.letting_in(self, other: [Depth]) -> Hazard {
   }
 
   List.filled_by(other.size, pin => {
-    if @chambers[pin].has(other[pin]) { Zone.at_least(0) } else { Zone.near(other[pin], 1) }
+    if @chambers[pin].has(other[pin]) { Zone.any_depth } else { Zone.near(other[pin], 1) }
   })
 }
 

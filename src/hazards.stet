@@ -3,6 +3,7 @@ import ./schedule { Depth }
 
 // Some of the depths at one pin. `near` has those that are less than `distance` from `center`.
 pub type Zone =
+  | any_depth
   | near(center: Depth, distance: Depth)
   | at_most(Depth)
   | at_least(Depth)
@@ -21,6 +22,7 @@ pub spec fn is_caught(hazards: [Hazard], cuts: [Depth]) -> Bool {
 
 pub fn Zone.has(self, depth: Depth) -> Bool {
   match self {
+    :any_depth => true
     :near(center, distance) => (depth - center).abs() < distance
     :at_most(most) => depth <= most
     :at_least(least) => depth >= least
@@ -39,7 +41,7 @@ pub fn Zone.skip(self, depth: Depth) -> Depth? {
   match self {
     :near(center, distance) => try center.checked_add(distance)
     :at_most(most) => try most.checked_add(1)
-    :at_least(_) => none
+    :any_depth | :at_least(_) => none
     :among(_) => try depth.checked_add(1)
   }
 }
@@ -53,7 +55,7 @@ fn below_at(floor: [Depth], lower_pin: Size) -> Hazard {
   }
 
   List.filled_by(floor.size, pin => {
-    if pin > lower_pin { return Zone.at_least(0) }
+    if pin > lower_pin { return Zone.any_depth }
     Zone.at_most(if pin == lower_pin { floor[pin] - 1 } else { floor[pin] })
   })
 }

@@ -123,7 +123,7 @@ fn steep_step(left: Depth, right: Depth, max_step: Depth) -> List<Zone>? {
 
 // Returns zones around three equal cuts. Where no step is allowed, no other depths can help.
 fn flat_run(depth: Depth, max_step: Depth) -> List<Zone> {
-  List.filled(3, if max_step == 0 { Zone.at_least(0) } else { Zone.near(depth, 1) })
+  List.filled(3, if max_step == 0 { Zone.any_depth } else { Zone.near(depth, 1) })
 }
 
 // Returns the ways out of each thing that's wrong with a bitting, given the hazards that catch it.

@@ -39,6 +39,7 @@ test "a hazard is left at the last pin that can get out of it" {
     (Zone.at_most(2), "0 3"),
     (Zone.among([0, 1, 3]), "0 2"),
     (Zone.at_least(0), "6 2"),
+    (Zone.any_depth, "6 2"),
     (Zone.at_most(8), "5 9"),
   ] {
     expect found(open_pins(2, 0, 9), 4, [[:at_most(5), zone]]) == cuts
@@ -53,7 +54,7 @@ test "the widest range is no slower, and doesn't overflow" {
   expect found(open_pins(3, deepest, deepest), 1) == "none"
   expect found([Pin { low: deepest, high: deepest, stacked: [deepest - 1] }], 1) == "none"
 
-  zone = each(Zone.at_least(0), Zone.at_most(deepest), Zone.near(1, deepest))
+  zone = each(Zone.any_depth, Zone.at_least(0), Zone.at_most(deepest), Zone.near(1, deepest))
   expect found(wide, deepest, [[zone, zone, zone]]) == "none"
 }
 
