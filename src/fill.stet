@@ -6,31 +6,10 @@ import ./peers
 import ./rules
 import ./safety
 import ./schedule { Depth, Limits }
+import ./turns
 
 // `stuck` is the key that had no safe bitting. It's still open, as are those whose turn was later.
 pub data Filling { bittings: Bittings, stuck: Size? }
-
-// Of the open keys, returns the first one that's listed on the most locks.
-fn next_key(bittings: Bittings, key_locks: [Set<Size>]) -> Size? {
-  proved require key_locks.size == bittings.size
-  claim if result is some(next) { next < bittings.size and bittings[next] is none }
-  claim every key in 0..bittings.size {
-    if bittings[key] is none {
-      result is some(next)
-        and (key_locks[next].size > key_locks[key].size
-          or (key_locks[next].size == key_locks[key].size and next <= key))
-    }
-  }
-
-  var next: Size? = none
-  for key, bitting in bittings {
-    if bitting is not none { continue }
-    if next is some(best) and key_locks[best].size >= key_locks[key].size { continue }
-    next = key
-  }
-
-  next
-}
 
 // Where the key's search can start. It's empty, and so below any bitting, if the key has no peer.
 fn floor_for(draft: Draft, key_locks: [Set<Size>], bittings: Bittings, key: Size) -> List<Depth> {
@@ -49,7 +28,7 @@ pub fn Filling.of(draft: Draft, range: Range, limits: Limits) -> Filling {
 
   key_locks = safety.locks_by_key(draft)
   var bittings = draft.bittings()
-  while next_key(bittings, key_locks) is some(key) {
+  while turns.next_key(bittings, key_locks) is some(key) {
     // Each search only looks for faults that its own key would add.
     invariant rules.is_for(bittings, draft) and rules.is_sound(draft, bittings, limits)
 

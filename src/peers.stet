@@ -9,16 +9,7 @@ import ./draft { Bittings, Draft, Range }
 import ./rules
 import ./safety { are_locks_by_key }
 import ./schedule { Depth, Limits, Lock }
-
-// Whether `other` has its cuts by the time that it's this key's turn.
-fn is_ahead(draft: Draft, key_locks: [Set<Size>], other: Size, key: Size) -> Bool {
-  proved require are_locks_by_key(key_locks, draft), other < key_locks.size, key < key_locks.size
-  claim result == (not draft.keys[other].is_open() or rules.goes_before(draft, other, key))
-
-  key_locks[other].size > key_locks[key].size
-    or (key_locks[other].size == key_locks[key].size and other < key)
-    or not draft.keys[other].cuts.has(none)
-}
+import ./turns { is_ahead }
 
 // Whether the two locks list the same keys, of those that are ahead of this one.
 fn match_at_turn(draft: Draft, key_locks: [Set<Size>], a: Size, b: Size, key: Size) -> Bool {
