@@ -1,4 +1,7 @@
-// The bittings that would make a wrong door, by opening a lock or by letting another key open it.
+// The bittings that would make a wrong door. There are two ways for a new key to make one:
+// - It opens a lock that isn't its own. `opening` gives those bittings.
+// - Its depths are added to one of its own locks, which then opens for some other key. That's
+//   called letting the other key in. `lets_in` defines it, and `intrusions` gives those bittings.
 import ./draft { Bittings, Draft }
 import ./hazards { Hazard, Zone, catches, is_caught }
 import ./rules
@@ -35,7 +38,7 @@ pub spec fn lets_in(lock: Lock, bittings: Bittings, cuts: [Depth], other: [Depth
   }
 }
 
-// Whether the lock would open for a key that it isn't meant for, once it also accepted `cuts`.
+// Whether `cuts` would let in any of the keys that the lock isn't meant for.
 pub spec fn lets_any_in(lock: Lock, bittings: Bittings, cuts: [Depth]) -> Bool {
   any other in 0..bittings.size {
     bittings[other] is some(other_cuts)
@@ -44,61 +47,50 @@ pub spec fn lets_any_in(lock: Lock, bittings: Bittings, cuts: [Depth]) -> Bool {
   }
 }
 
-// One of the locks of the key that's being filled, with the depths that it accepts so far.
-pub data Door { intended: Set<Size>, chambers: List<List<Depth>> }
+// One of the locks of the key that's being filled. A Lock only lists its keys, and the search asks
+// about its depths once for every other key. So a Door has them worked out ahead, for each pin.
+pub data Door { lock: read Lock, chambers: List<List<Depth>> }
 
-// Whether a key that begins with `start` could make the door open for `other`.
-spec fn Door.admits(self, start: [Depth], other: [Depth]) -> Bool {
-  start.size <= other.size
-    and other.size == @chambers.size
-    and every pin in 0..start.size { start[pin] == other[pin] or @chambers[pin].has(other[pin]) }
-}
-
-spec fn Door.admits_any(self, bittings: Bittings, start: [Depth]) -> Bool {
-  any other in 0..bittings.size {
-    bittings[other] is some(other_cuts) and not @intended.has(other) and @admits(start, other_cuts)
-  }
-}
-
-pub spec fn admit_any(doors: [Door], bittings: Bittings, start: [Depth]) -> Bool {
-  any door in doors { door.admits_any(bittings, start) }
-}
-
-fn Door.of(lock: Lock, draft: Draft, bittings: Bittings) -> Door {
-  proved require rules.is_for(bittings, draft)
-  claim every cuts: List<Depth> {
-    if cuts.size == draft.pins {
-      result.admits_any(bittings, cuts) == lets_any_in(lock, bittings, cuts)
+// Whether the door has the depths that these bittings give its lock.
+pub spec fn Door.is_for(self, bittings: Bittings, pins: Int) -> Bool {
+  @chambers.size == pins and every pin in 0..pins {
+    every depth: Depth {
+      @chambers[pin].has(depth) == rules.has_depth(@lock, bittings, pin, depth)
     }
   }
+}
 
-  chambers = List.filled_by(draft.pins, pin => depths_at(lock, bittings, pin))
-  Door { intended: lock.intended, chambers }
+fn Door.of(lock: Lock, bittings: Bittings, pins: Size) -> Door {
+  claim identical(result.lock, lock) and result.is_for(bittings, pins)
+
+  Door { lock, chambers: List.filled_by(pins, pin => depths_at(lock, bittings, pin)) }
 }
 
 pub fn doors_of(draft: Draft, bittings: Bittings, key: Size) -> List<Door> {
-  proved require rules.is_for(bittings, draft)
+  claim every door in result { door.is_for(bittings, draft.pins) }
   claim every cuts: List<Depth> {
-    if cuts.size == draft.pins {
-      admit_any(result, bittings, cuts)
-        == any lock in draft.locks { lock.intended.has(key) and lets_any_in(lock, bittings, cuts) }
-    }
+    (any door in result { lets_any_in(door.lock, bittings, cuts) })
+      == any lock in draft.locks { lock.intended.has(key) and lets_any_in(lock, bittings, cuts) }
   }
 
   var doors = List<Door>()
   for lock in draft.locks {
-    if lock.intended.has(key) { doors.push(Door.of(lock, draft, bittings)) }
+    if lock.intended.has(key) { doors.push(Door.of(lock, bittings, draft.pins)) }
   }
 
   doors
 }
 
-// The bittings that, if they were added to the lock, would make it open for the other key.
+// The bittings that would let the other key in at this door.
 fn Door.letting_in(self, other: [Depth]) -> Hazard {
   require other.size == @chambers.size
   claim result.size == other.size
-  claim every cuts: List<Depth> {
-    if cuts.size == other.size { catches(result, cuts) == @admits(cuts, other) }
+  claim every bittings: Bittings {
+    every cuts: List<Depth> {
+      if @is_for(bittings, other.size) {
+        catches(result, cuts) == lets_in(@lock, bittings, cuts, other)
+      }
+    }
   }
 
   List.filled_by(other.size, pin => {
@@ -106,14 +98,24 @@ fn Door.letting_in(self, other: [Depth]) -> Hazard {
   })
 }
 
-// How many of the other key's cuts the door doesn't accept yet. It's none if no key that begins
-// with `start` could let it in.
-fn Door.misses(self, start: [Depth], other: [Depth]) -> Size? {
-  require start.size <= other.size, other.size == @chambers.size
-  claim (result is not none) == @admits(start, other)
+// Which of the new key's possible bittings are being asked about.
+pub type Candidates = any_bitting | only([Depth])
 
-  for pin, cut in start {
-    if cut != other[pin] and not @chambers[pin].has(other[pin]) { return none }
+// How many of the other key's cuts the door doesn't accept yet. It's none if no candidate would let
+// that key in.
+fn Door.misses(self, candidates: Candidates, other: [Depth]) -> Size? {
+  require other.size == @chambers.size
+  require if candidates is :only(cuts) { cuts.size == other.size }
+  claim every bittings: Bittings {
+    if @is_for(bittings, other.size) {
+      (result is none) == (candidates is :only(cuts) and not lets_in(@lock, bittings, cuts, other))
+    }
+  }
+
+  if candidates is :only(cuts) {
+    for pin, cut in cuts {
+      if cut != other[pin] and not @chambers[pin].has(other[pin]) { return none }
+    }
   }
 
   var misses: Size = 0
@@ -124,14 +126,16 @@ fn Door.misses(self, start: [Depth], other: [Depth]) -> Size? {
   misses
 }
 
-// Of the doors where a key that begins with `start` could let the other key in, returns the one
-// that's closest to opening for it already.
-fn closest_door(doors: [Door], start: [Depth], other: Size, other_cuts: [Depth]) -> Size? {
+// Of the doors where a candidate would let the other key in, returns the one that's closest to
+// opening for it already.
+fn closest_door(doors: [Door], candidates: Candidates, other: Size, other_cuts: [Depth]) -> Size? {
   claim if result is some(at) {
-    at < doors.size and not doors[at].intended.has(other) and doors[at].admits(start, other_cuts)
+    at < doors.size
+      and not doors[at].lock.intended.has(other)
+      and doors[at].misses(candidates, other_cuts) is not none
   } else {
     every door in doors {
-      door.intended.has(other) or not door.admits(start, other_cuts)
+      door.lock.intended.has(other) or door.misses(candidates, other_cuts) is none
     }
   }
 
@@ -139,16 +143,22 @@ fn closest_door(doors: [Door], start: [Depth], other: Size, other_cuts: [Depth])
   for at, door in doors {
     invariant if closest is none { fewest == Int.max_value() }
 
-    misses = door.misses(start, other_cuts) else continue
-    if misses < fewest and not door.intended.has(other) { (closest, fewest) = (at, misses) }
+    misses = door.misses(candidates, other_cuts) else continue
+    if misses < fewest and not door.lock.intended.has(other) { (closest, fewest) = (at, misses) }
   }
 
   closest
 }
 
-// A hazard for each other key that a bitting which begins with `start` could let in. One for each
-// door as well would take gigabytes for a master, so this has just the closest door's.
-pub fn intrusions(doors: [Door], bittings: Bittings, start: [Depth], pins: Size) -> List<Hazard> {
+// A hazard for each other key that a candidate would let in. One for each door as well would take
+// gigabytes for a master, so this has just the closest door's.
+pub fn intrusions(
+  doors: [Door],
+  bittings: Bittings,
+  candidates: Candidates,
+  pins: Size,
+) -> List<Hazard> {
+  proved require every door in doors { door.is_for(bittings, pins) }
   proved require every bitting in bittings {
     if bitting is some(cuts) { cuts.size == pins }
   }
@@ -156,15 +166,26 @@ pub fn intrusions(doors: [Door], bittings: Bittings, start: [Depth], pins: Size)
   claim result.size <= bittings.size
   claim every hazard in result { hazard.size == pins }
   claim every cuts: List<Depth> {
-    if is_caught(result, cuts) { admit_any(doors, bittings, cuts) }
+    if is_caught(result, cuts) {
+      any door in doors { lets_any_in(door.lock, bittings, cuts) }
+    }
   }
 
-  claim if result.size == 0 { not admit_any(doors, bittings, start) }
+  claim if result.size == 0 {
+    every door in doors {
+      match candidates {
+        :only(cuts) => not lets_any_in(door.lock, bittings, cuts)
+        :any_bitting => every other, bitting in bittings {
+          bitting is none or door.lock.intended.has(other)
+        }
+      }
+    }
+  }
 
   var hazards = List<Hazard>()
   for other, bitting in bittings {
     other_cuts = bitting else continue
-    door = closest_door(doors, start, other, other_cuts) else continue
+    door = closest_door(doors, candidates, other, other_cuts) else continue
     hazards.push(doors[door].letting_in(other_cuts))
   }
 

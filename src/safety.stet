@@ -1,7 +1,7 @@
 // Turns the rules for a safe bitting into a search.
 part proofs/safety
 
-import ./doors { Door, admit_any, depths_at, intrusions, lets_any_in }
+import ./doors { Door, depths_at, intrusions, lets_any_in }
 import ./draft { Bittings, Draft, Range }
 import ./hazards { Hazard, Zone, below, is_caught }
 import ./rules
@@ -143,7 +143,7 @@ fn hazards_for(
 }
 
 spec fn is_wanted(search: Search, own_doors: [Door], bittings: Bittings, cuts: [Depth]) -> Bool {
-  search.allows(cuts) and not admit_any(own_doors, bittings, cuts)
+  search.allows(cuts) and every door in own_doors { not lets_any_in(door.lock, bittings, cuts) }
 }
 
 // Returns the search's lowest bitting that lets no other key in. There are too many ways to do that
@@ -154,6 +154,7 @@ fn lowest_letting_none_in(
   own_doors: [Door],
   bittings: Bittings,
 ) -> List<Depth>? {
+  proved require every door in own_doors { door.is_for(bittings, search.pins.size) }
   proved require every bitting in bittings {
     if bitting is some(cuts) { cuts.size == search.pins.size }
   }
@@ -174,7 +175,7 @@ fn lowest_letting_none_in(
 
   spec given = search
   pins = search.pins.size
-  search.hazards.append(intrusions(own_doors, bittings, [], pins) + below(floor))
+  search.hazards.append(intrusions(own_doors, bittings, :any_bitting, pins) + below(floor))
   lasting = search.hazards.size
   loop {
     invariant search.hazards[..given.hazards.size] == given.hazards
@@ -183,7 +184,7 @@ fn lowest_letting_none_in(
     }
 
     cuts = try search.lowest()
-    missed = intrusions(own_doors, bittings, cuts, pins)
+    missed = intrusions(own_doors, bittings, :only(cuts), pins)
     if missed.is_empty() { return cuts }
 
     // Keeping a few rounds' worth saves time. None is needed, since the search goes on from `cuts`.

@@ -18,6 +18,6 @@ test "a master's hazards grow in step with its rooms" {
   draft = open_master(rooms)
   bittings = draft.bittings()
   hazards = hazards_for(draft, locks_by_key(draft), bittings, 0, 2)
-    + intrusions(doors.doors_of(draft, bittings, 0), bittings, [], draft.pins)
+    + intrusions(doors.doors_of(draft, bittings, 0), bittings, :any_bitting, draft.pins)
   expect hazards.size <= 5 * rooms
 }

@@ -31,10 +31,6 @@ spec fn opens_other_lock(locks: [Lock], bittings: Bittings, key: Size, cuts: [De
   }
 }
 
-spec fn lets_another_in(locks: [Lock], bittings: Bittings, key: Size, cuts: [Depth]) -> Bool {
-  any lock in locks { lock.intended.has(key) and lets_any_in(lock, bittings, cuts) }
-}
-
 // Whether the cuts break rule 2 or 4 against one of the first `count` keys.
 spec fn is_confusable(
   draft: Draft,
@@ -90,8 +86,10 @@ proof fn allows_just_the_safe(
         or is_confusable(draft, bittings, bittings.size, key, cuts, search.limits.min_wafer))
   }
 
-  claim (search.allows(cuts) and not lets_another_in(draft.locks, bittings, key, cuts))
-    == rules.is_safe(draft, bittings, key, cuts, range, search.limits)
+  claim rules.is_safe(draft, bittings, key, cuts, range, search.limits)
+    == (search.allows(cuts) and every lock in draft.locks {
+      if lock.intended.has(key) { not lets_any_in(lock, bittings, cuts) }
+    })
 
   if cuts.size == draft.pins {
     added = bittings.with_item_at(key, cuts)
