@@ -11,14 +11,15 @@ import ./turns
 // `stuck` is the key that had no safe bitting. It's still open, as are those whose turn was later.
 pub data Filling { bittings: Bittings, stuck: Size? }
 
-// Where the key's search can start. It's empty, and so below any bitting, if the key has no peer.
-fn floor_for(draft: Draft, key_locks: [Set<Size>], bittings: Bittings, key: Size) -> List<Depth> {
+// Where the key's search can start. It's none if the key has no peer.
+fn floor_for(draft: Draft, key_locks: [Set<Size>], bittings: Bittings, key: Size) -> List<Depth>? {
   proved require safety.are_locks_by_key(key_locks, draft), rules.is_for(bittings, draft)
   proved require key < bittings.size
-  claim result.size == 0 or is_from_peer(draft, bittings, key, result)
+  claim if result is some(floor) { is_from_peer(draft, bittings, key, floor) }
 
-  peer = peers.latest_peer(draft, key_locks, key) else return []
-  bittings[peer] else panic("a peer goes first")
+  peer = try peers.latest_peer(draft, key_locks, key)
+  floor = bittings[peer] else panic("a peer goes first")
+  floor
 }
 
 pub fn Filling.of(draft: Draft, range: Range, limits: Limits) -> Filling {
@@ -36,7 +37,10 @@ pub fn Filling.of(draft: Draft, range: Range, limits: Limits) -> Filling {
     invariant is_partly_filled(draft, bittings, range, limits)
 
     floor = floor_for(draft, key_locks, bittings, key)
-    proof nothing_safe_is_skipped(draft, bittings, key, floor, range, limits)
+    if floor is some(start) {
+      proof nothing_safe_is_skipped(draft, bittings, key, start, range, limits)
+    }
+
     choice = safety.lowest_safe(draft, key_locks, bittings, key, floor, range, limits)
     proof turn_is_taken(draft, bittings, key, choice, range, limits)
     bittings[key] = choice else return Filling { bittings, stuck: key }

@@ -150,7 +150,7 @@ spec fn is_wanted(search: Search, own_doors: [Door], bittings: Bittings, cuts: [
 // to list them all, so this starts with the widest, and adds others as its answers run into them.
 fn lowest_letting_none_in(
   take search: Search,
-  floor: [Depth],
+  floor: [Depth]?,
   own_doors: [Door],
   bittings: Bittings,
 ) -> List<Depth>? {
@@ -159,9 +159,9 @@ fn lowest_letting_none_in(
     if bitting is some(cuts) { cuts.size == search.pins.size }
   }
 
-  proved require floor.size == 0 or floor.size == search.pins.size
+  proved require if floor is some(start) { start.size == search.pins.size }
   proved require every goal: List<Depth> {
-    if is_wanted(search, own_doors, bittings, goal) { floor <= goal }
+    if floor is some(start) and is_wanted(search, own_doors, bittings, goal) { start <= goal }
   }
 
   claim if result is some(found) { is_wanted(old search, own_doors, bittings, found) }
@@ -175,7 +175,9 @@ fn lowest_letting_none_in(
 
   spec given = search
   pins = search.pins.size
-  search.hazards.append(intrusions(own_doors, bittings, :any_bitting, pins) + below(floor))
+  search.hazards.append(intrusions(own_doors, bittings, :any_bitting, pins))
+  if floor is some(start) { search.hazards.append(below(start)) }
+
   lasting = search.hazards.size
   loop {
     invariant search.hazards[..given.hazards.size] == given.hazards
@@ -195,21 +197,24 @@ fn lowest_letting_none_in(
   }
 }
 
-// Returns an open key's lowest safe bitting, which is known not to be below `floor`.
+// Returns an open key's lowest safe bitting, which is known not to be below `floor`, if there is
+// one.
 pub fn lowest_safe(
   draft: Draft,
   key_locks: [Set<Size>],
   bittings: Bittings,
   key: Size,
-  floor: [Depth],
+  floor: [Depth]?,
   range: Range,
   limits: Limits,
 ) -> List<Depth>? {
   proved require rules.is_for(bittings, draft), are_locks_by_key(key_locks, draft)
   proved require key < bittings.size, bittings[key] is none, rules.is_sound(draft, bittings, limits)
-  proved require floor.size == 0 or floor.size == draft.pins
+  proved require if floor is some(start) { start.size == draft.pins }
   proved require every cuts: List<Depth> {
-    if rules.is_safe(draft, bittings, key, cuts, range, limits) { floor <= cuts }
+    if floor is some(start) and rules.is_safe(draft, bittings, key, cuts, range, limits) {
+      start <= cuts
+    }
   }
 
   claim rules.is_right_choice(draft, bittings, key, result, range, limits)

@@ -70,8 +70,8 @@ proof fn nothing_safe_is_skipped(
 ) {
   require is_partly_filled(draft, bittings, range, limits)
   require key < bittings.size, bittings[key] is none
-  require floor.size == 0 or is_from_peer(draft, bittings, key, floor)
-  claim floor.size == 0 or floor.size == draft.pins
+  require is_from_peer(draft, bittings, key, floor)
+  claim floor.size == draft.pins
   claim every cuts: List<Depth> {
     if rules.is_safe(draft, bittings, key, cuts, range, limits) { floor <= cuts }
   }
