@@ -46,7 +46,8 @@ fn is_master(master_locks: Set<Size>, key_locks: Set<Size>) -> Bool {
   key_locks.size > 0 and master_locks.has_all(key_locks) and not key_locks.has_all(master_locks)
 }
 
-// The bittings that wear or a file could confuse with the other key.
+// The bittings that wear or a file could confuse with the other key. There's one hazard for wear,
+// and at most one for each way round that the two could be a master and its key.
 fn key_hazards(
   other: [Depth],
   other_locks: Set<Size>,
@@ -146,8 +147,14 @@ spec fn is_wanted(search: Search, own_doors: [Door], bittings: Bittings, cuts: [
   search.allows(cuts) and every door in own_doors { not lets_any_in(door.lock, bittings, cuts) }
 }
 
+// How many hazards from earlier rounds a search may keep, for each key. Any number gives the same
+// answer. On a master over 500 scattered rooms, keeping none takes three times as long as this, and
+// keeping more saves little.
+const kept_per_key = 3
+
 // Returns the search's lowest bitting that lets no other key in. There are too many ways to do that
-// to list them all, so this starts with the widest, and adds others as its answers run into them.
+// to list them all, so this starts with the widest. Then it goes in rounds, each of which adds the
+// ways that the last answer ran into.
 fn lowest_letting_none_in(
   take search: Search,
   floor: [Depth]?,
@@ -169,8 +176,11 @@ fn lowest_letting_none_in(
     if is_wanted(old search, own_doors, bittings, goal) { result is some(found) and found <= goal }
   }
 
+  // A round adds up to one intrusion for each key, and one hazard for each pin to say where to
+  // start. The search has the first round's, those that were kept, and the latest round's.
+  spec round = bittings.size + (old search).pins.size
   claim before Search.lowest(used) {
-    used.hazards.size <= (old search).hazards.size + 5 * bittings.size + 2 * (old search).pins.size
+    used.hazards.size <= (old search).hazards.size + round + kept_per_key * bittings.size + round
   }
 
   spec given = search
@@ -189,16 +199,17 @@ fn lowest_letting_none_in(
     missed = intrusions(own_doors, bittings, :only(cuts), pins)
     if missed.is_empty() { return cuts }
 
-    // Keeping a few rounds' worth saves time. None is needed, since the search goes on from `cuts`.
-    if search.hazards.size > lasting + 3 * bittings.size { search.hazards.truncate(lasting) }
+    // It's safe to forget the rounds in between, since the search goes on from `cuts`.
+    if search.hazards.size > lasting + kept_per_key * bittings.size {
+      search.hazards.truncate(lasting)
+    }
 
     // allow(slow-guard): each search goes through all of the hazards anyway.
     search.hazards.append(missed + below(cuts))
   }
 }
 
-// Returns an open key's lowest safe bitting, which is known not to be below `floor`, if there is
-// one.
+// Returns an open key's lowest safe bitting. A `floor` is a bitting that no safe one is below.
 pub fn lowest_safe(
   draft: Draft,
   key_locks: [Set<Size>],
@@ -219,7 +230,9 @@ pub fn lowest_safe(
 
   claim rules.is_right_choice(draft, bittings, key, result, range, limits)
 
-  // Memory grows in step with the schedule, however many locks the key is on.
+  // Memory grows in step with the schedule, however many locks the key is on. README.md promises
+  // the 8, so it isn't worked out from the code. A key costs the most: up to 3 hazards from
+  // `key_hazards`, 1 each from the first and the latest round, and `kept_per_key`.
   claim before Search.lowest(used) {
     used.hazards.size <= 8 * (draft.locks.size + draft.keys.size + draft.pins)
   }
