@@ -10,16 +10,6 @@ test "an entry has a kind, a name and a value, however it's spaced" {
   expect parts_of("lock Room #4, east: A, B") == (:lock, "Room #4, east", "A, B")
 }
 
-test split_note {
-  " 135"             => (" 135", "")
-  " 135 #"           => (" 135 ", "#")
-  " 135\t#a: 1, # b" => (" 135\t", "#a: 1, # b")
-  " # to come"       => (" ", "# to come")
-  "#2, A#1 ## b"     => ("#2, A#1 ", "## b")
-  " 135\u{a0}#a"     => (" 135\u{a0}#a", "")
-  ""                 => ("", "")
-}
-
 test "a note is no part of an entry, and only starts after the first colon" {
   expect parts_of("lock Room #4: M, A # east: B, C") == (:lock, "Room #4", "M, A")
 }
@@ -63,24 +53,6 @@ test "damaged text and hidden line breaks are refused, even in a comment" {
 test "the number of pins is a whole number from 1" {
   expect parse_pins("1") == 1
   expect parse_pins(each("", "0", "-5", "5 6", "five", "9223372036854775807")) fails :bad_pin_count
-}
-
-test "cuts are single digits, or numbers with spaces between them" {
-  expect parse_cuts("0135", 4) == [0, 1, 3, 5]
-  expect parse_cuts("0 10\t 3", 3) == [0, 10, 3]
-  expect parse_cuts("12", 1) == [12]
-  expect parse_cuts("12", none) == [1, 2]
-}
-
-test "unreadable or incomplete cuts are refused" {
-  expect parse_cuts("", 3) fails :no_cuts
-  expect parse_cuts("13", 3) fails :wrong_cut_count(2, 3)
-  expect parse_cuts("1355", 3) fails :wrong_cut_count(4, 3)
-  expect parse_cuts("13 5", 3) fails :wrong_cut_count(2, 3)
-  expect parse_cuts("1?5", 3) fails :bad_cut("?")
-  expect parse_cuts("1 -3 5", 3) fails :bad_cut("-3")
-  expect parse_cuts("1 2.5 5", 3) fails :bad_cut("2.5")
-  expect parse_cuts("1 99999999999999999999 5", 3) fails :bad_cut("99999999999999999999")
 }
 
 test "a lock's keys have commas between them, and none may be missing" {

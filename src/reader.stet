@@ -2,9 +2,11 @@
 part proofs/reader
 
 import ./draft { Draft, DraftKey, Range }
-import ./entries { Entry, Kind, Mistake }
+import ./entries { Entry, Kind }
 import ./grammar
+import ./mistakes { Mistake }
 import ./names
+import ./notation
 import ./roster { Roster }
 import ./schedule { Key, Lock, PinCount, Schedule }
 
@@ -176,12 +178,12 @@ pub fn read_draft(text: Str, fill: Range?) -> Draft {
 
   pin_counts = parse_each(pins_lines, edit problems, line => entries.parse_pins(line.entry.value()))
   widths =
-    key_lines.filter_map(line => entries.widest_cut(line.entry.value(), pin_counts.first(), fill))
+    key_lines.filter_map(line => notation.widest_cut(line.entry.value(), pin_counts.first(), fill))
   cut_width = widths.max() else 1
   keys = parse_each(key_lines, edit problems, line => DraftKey {
     name: line.entry.name,
     line: line.number,
-    cuts: entries.parse_cuts(line.entry.value(), pin_counts.first(), cut_width, fill),
+    cuts: notation.parse_cuts(line.entry.value(), pin_counts.first(), cut_width, fill),
   })
 
   key_indexes = index_by_name(key_lines)

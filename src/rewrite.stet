@@ -1,7 +1,7 @@
 // Writes the chosen depths into the schedule's own text, so that every other byte stays.
 import ./draft { Bittings, Draft, DraftKey }
-import ./entries
 import ./grammar
+import ./notes
 import ./schedule { Depth }
 
 // The bitting's depths at the pins where the key's cut is open.
@@ -62,7 +62,7 @@ fn filled_line(line: Str, depths: [Depth]) -> Text {
   claim fills_line(result, line, depths)
 
   (head, some(rest)) = line.cut(':') else panic("a key's line has a colon")
-  (value, note) = entries.split_note(rest)
+  (value, note) = notes.split_note(rest)
   pieces = value.split('?').list()
   if pieces.size != depths.size + 1 { panic("a key's line has a ? for each open cut") }
 
