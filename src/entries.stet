@@ -4,7 +4,6 @@ import ./grammar
 import ./mistakes { Mistake }
 import ./names
 import ./notes
-import ./roster { Roster }
 import ./schedule { PinCount }
 
 pub type Kind = pins | key | lock
@@ -42,20 +41,6 @@ pub fn check_characters(line: Str) {
     if char == '\u{fffd}' { fail Mistake.not_utf8 }
     if char != '\t' and char.is_unsafe_to_print() { fail Mistake.control_character }
   }
-}
-
-// What a pins or key line gives, without its note.
-pub fn Entry.value(self) -> Str {
-  claim result == grammar.value_in(@rest)
-
-  unicode.trim(notes.split_note(@rest).0)
-}
-
-// What a lock's line gives, without its note.
-pub fn Entry.key_list(self, roster: Roster) -> Str {
-  claim result == grammar.list_in(@rest, roster.key_names)
-
-  unicode.trim(@rest[..notes.list_end(@rest, roster)])
 }
 
 pub fn parse_entry(line: Str) -> Entry {

@@ -1,7 +1,8 @@
+import ./roster { Roster }
+
 fn parts_of(line: Str) -> (Kind, Text, Text) {
   entry = parse_entry(line)
-  value = if entry.kind == :lock { entry.key_list(Roster.of([])) } else { entry.value() }
-  (entry.kind, entry.name, Text(value))
+  (entry.kind, entry.name, Text(notes.value_of(entry, Roster.of([]))))
 }
 
 test "an entry has a kind, a name and a value, however it's spaced" {

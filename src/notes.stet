@@ -1,4 +1,6 @@
 // Finds the note that may end a pins, key or lock line.
+import unicode
+import ./entries { Entry }
 import ./grammar
 import ./roster { Roster }
 
@@ -8,38 +10,47 @@ fn is_note_mark(text: Str, at: Size) -> Bool {
   text[at] == '#' and at > 0 and text[at - 1] is ' ' | '\t'
 }
 
-// Splits what follows the first colon of a pins or key line into its value and its note, which is
-// empty if there's none. No note starts before the colon, since names such as "Room #4" are common.
-pub fn split_note(rest: Str) -> (Str, Str) {
-  claim result.0 == rest[..grammar.note_start(rest)]
-  claim result.1 == rest[grammar.note_start(rest)..]
+// Whether some key's name begins with the list's last item.
+fn may_be_name(list: Str, roster: Roster) -> Bool {
+  claim result == grammar.begins_a_name(grammar.last_item(list), roster.key_names)
+
+  roster.has_name_beginning(list.cut_last(',').1 else list)
+}
+
+// Splits what follows a line's first colon into its value and its note, which is empty if there's
+// none. No note starts before the colon, since names such as "Room #4" are common.
+//
+// `roster` is given if the value lists keys. A `#` that may be part of one of their names then
+// starts no note, or "Apt #4" would be taken for "Apt".
+pub fn split_note(rest: Str, roster: read Roster?) -> (Str, Str) {
+  spec start = if roster is some(keys) {
+    grammar.list_end(rest, keys.key_names)
+  } else {
+    grammar.note_start(rest)
+  }
+
+  claim result.0 == rest[..start]
+  claim result.1 == rest[start..]
 
   for at in 0..rest.size {
-    if is_note_mark(rest, at) { return (rest[..at], rest[at..]) }
+    if not is_note_mark(rest, at) { continue }
+    if roster is some(keys) and may_be_name(rest[..at + 1], keys) { continue }
+    return (rest[..at], rest[at..])
   }
 
   (rest, "")
 }
 
-// A `#` that may be part of a key's name starts no note, or "Apt #4" would be taken for "Apt".
-fn ends_list(rest: Str, at: Size, roster: Roster) -> Bool {
-  require at < rest.size
-  claim result == grammar.ends_list(rest, at, roster.key_names)
-
-  if not is_note_mark(rest, at) { return false }
-
-  listed = rest[..at + 1]
-  not roster.has_name_beginning(listed.cut_last(',').1 else listed)
-}
-
-pub fn list_end(rest: Str, roster: Roster) -> Size {
-  claim result == grammar.list_end(rest, roster.key_names)
-
-  for at in 0..rest.size {
-    if ends_list(rest, at, roster) { return at }
+// What an entry of any kind gives, without its note.
+pub fn value_of(entry: Entry, roster: Roster) -> Str {
+  claim if entry.kind == :lock {
+    result == grammar.list_in(entry.rest, roster.key_names)
+  } else {
+    result == grammar.value_in(entry.rest)
   }
 
-  rest.size
+  (value, _) = split_note(entry.rest, if entry.kind == :lock { roster } else { none })
+  unicode.trim(value)
 }
 
 // A name may have a `#`, as "Room #4" does. One that stands alone is far likelier to start a note.

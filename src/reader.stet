@@ -7,6 +7,7 @@ import ./grammar
 import ./mistakes { Mistake }
 import ./names
 import ./notation
+import ./notes
 import ./roster { Roster }
 import ./schedule { Key, Lock, PinCount, Schedule }
 
@@ -176,20 +177,30 @@ pub fn read_draft(text: Str, fill: Range?) -> Draft {
   key_lines = lines.filter(line => line.entry.kind == :key)
   lock_lines = lines.filter(line => line.entry.kind == :lock)
 
-  pin_counts = parse_each(pins_lines, edit problems, line => entries.parse_pins(line.entry.value()))
-  widths =
-    key_lines.filter_map(line => notation.widest_cut(line.entry.value(), pin_counts.first(), fill))
+  roster = Roster.of(key_lines.map(line => line.entry.name))
+  pin_counts = parse_each(
+    pins_lines,
+    edit problems,
+    line => entries.parse_pins(notes.value_of(line.entry, roster)),
+  )
+  widths = key_lines.filter_map(
+    line => notation.widest_cut(notes.value_of(line.entry, roster), pin_counts.first(), fill)
+  )
   cut_width = widths.max() else 1
   keys = parse_each(key_lines, edit problems, line => DraftKey {
     name: line.entry.name,
     line: line.number,
-    cuts: notation.parse_cuts(line.entry.value(), pin_counts.first(), cut_width, fill),
+    cuts: notation.parse_cuts(
+      notes.value_of(line.entry, roster),
+      pin_counts.first(),
+      cut_width,
+      fill,
+    ),
   })
 
   key_indexes = index_by_name(key_lines)
-  roster = Roster.of(key_lines.map(line => line.entry.name))
   locks = parse_each(lock_lines, edit problems, line => {
-    parse_lock(line.entry.name, line.entry.key_list(roster), key_indexes)
+    parse_lock(line.entry.name, notes.value_of(line.entry, roster), key_indexes)
   })
 
   problems.sort_by(problem => problem.line else 0)

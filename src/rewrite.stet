@@ -62,7 +62,7 @@ fn filled_line(line: Str, depths: [Depth]) -> Text {
   claim fills_line(result, line, depths)
 
   (head, some(rest)) = line.cut(':') else panic("a key's line has a colon")
-  (value, note) = notes.split_note(rest)
+  (value, note) = notes.split_note(rest, none)
   pieces = value.split('?').list()
   if pieces.size != depths.size + 1 { panic("a key's line has a ? for each open cut") }
 
