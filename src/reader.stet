@@ -6,7 +6,7 @@ import ./entries { Entry, Kind }
 import ./grammar
 import ./mistakes { Mistake }
 import ./names
-import ./notation
+import ./notation { Notation }
 import ./notes
 import ./roster { Roster }
 import ./schedule { Key, Lock, PinCount, Schedule }
@@ -183,19 +183,12 @@ pub fn read_draft(text: Str, fill: Range?) -> Draft {
     edit problems,
     line => entries.parse_pins(notes.value_of(line.entry, roster)),
   )
-  widths = key_lines.filter_map(
-    line => notation.widest_cut(notes.value_of(line.entry, roster), pin_counts.first(), fill)
-  )
-  cut_width = widths.max() else 1
+  key_values = key_lines.map(line => notes.value_of(line.entry, roster))
+  notation = Notation.of(key_values, pin_counts.first(), fill)
   keys = parse_each(key_lines, edit problems, line => DraftKey {
     name: line.entry.name,
     line: line.number,
-    cuts: notation.parse_cuts(
-      notes.value_of(line.entry, roster),
-      pin_counts.first(),
-      cut_width,
-      fill,
-    ),
+    cuts: notation.parse_cuts(notes.value_of(line.entry, roster)),
   })
 
   key_indexes = index_by_name(key_lines)
