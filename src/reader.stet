@@ -107,9 +107,9 @@ fn parse_each<T>(
   items
 }
 
-fn parse_lock(lock_name: Str, key_list: Str, key_indexes: Map<Text, Size>) -> Lock {
+fn parse_lock(lock_name: Str, key_list: Str, roster: Roster) -> Lock {
   claim if succeeds {
-    result.name == lock_name and looks_up(key_list, key_indexes, result.intended)
+    result.name == lock_name and looks_up(key_list, roster, result.intended)
   }
 
   var intended = Set<Size>()
@@ -119,32 +119,21 @@ fn parse_lock(lock_name: Str, key_list: Str, key_indexes: Map<Text, Size>) -> Lo
 
     // Each key so far was named, and each name so far has its key.
     invariant every key in intended {
-      any done in 0..at { index_of(key_names[done], key_indexes) == key }
+      any done in 0..at { roster.is_named(key, key_names[done]) }
     }
 
     invariant every done in 0..at {
-      index_of(key_names[done], key_indexes) is some(key) and intended.has(key)
+      any key in intended { roster.is_named(key, key_names[done]) }
     }
 
-    key = key_indexes.get(names.identity(name)) else fail Mistake.unknown_key(name)
+    key = roster.find(name) else fail Mistake.unknown_key(name)
 
     // The repeat is probably a slip for some other key, which would then be left out.
     if not intended.add(key) { fail Mistake.key_listed_twice(name) }
   }
 
-  prove finds_keys(key_names, key_indexes, intended)  // This is the list that `looks_up` asks for.
+  prove finds_keys(key_names, roster, intended)  // This is the list that `looks_up` asks for.
   Lock { name: lock_name, intended }
-}
-
-// This includes the keys whose cuts are unreadable, so that their locks aren't blamed as well.
-fn index_by_name(key_lines: [Line]) -> Map<Text, Size> {
-  claim every name, index in result {
-    index < key_lines.size and grammar.identity_of(key_lines[index].entry.name) == name
-  }
-
-  var indexes = Map<Text, Size>()
-  for index, line in key_lines { indexes[names.identity(line.entry.name)] = index }
-  indexes
 }
 
 // A cut can only be open if there's a range to `fill` it from.
@@ -177,6 +166,7 @@ pub fn read_draft(text: Str, fill: Range?) -> Draft {
   key_lines = lines.filter(line => line.entry.kind == :key)
   lock_lines = lines.filter(line => line.entry.kind == :lock)
 
+  // This includes the keys whose cuts are unreadable, so that their locks aren't blamed as well.
   roster = Roster.of(key_lines.map(line => line.entry.name))
   pin_counts = parse_each(
     pins_lines,
@@ -191,9 +181,8 @@ pub fn read_draft(text: Str, fill: Range?) -> Draft {
     cuts: notation.parse_cuts(notes.value_of(line.entry, roster)),
   })
 
-  key_indexes = index_by_name(key_lines)
   locks = parse_each(lock_lines, edit problems, line => {
-    parse_lock(line.entry.name, notes.value_of(line.entry, roster), key_indexes)
+    parse_lock(line.entry.name, notes.value_of(line.entry, roster), roster)
   })
 
   problems.sort_by(problem => problem.line else 0)
@@ -216,11 +205,11 @@ pub fn read_draft(text: Str, fill: Range?) -> Draft {
   prove pins_lines.size == 1 and keys.size == key_lines.size and locks.size == lock_lines.size
   prove grammar.value_in(pins_lines[0].entry.rest).parse_digits(10) == pins
   prove keys_match(key_lines, keys)
-  prove locks_match(lock_lines, roster.key_names, key_indexes, locks)
+  prove locks_match(lock_lines, roster, locks)
   prove roster.key_names == keys.map(key => key.name)
   prove grammar.gives_pins(text.lines()[pins_lines[0].number - 1], pins)
   proof keys_are_as_written(text.lines(), lines, keys)
-  proof locks_are_as_written(text.lines(), lines, roster.key_names, key_indexes, keys, locks)
+  proof locks_are_as_written(text.lines(), lines, roster, keys, locks)
   proof names_are_clear(text.lines(), lines, Draft { pins, keys, locks })
   Draft { pins, keys, locks }
 }

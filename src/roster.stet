@@ -1,10 +1,22 @@
-// The keys' names, kept in order so that a long list needn't try each of them at every `#`.
+// The keys' names, for reading a lock's list.
 import sorted { SortedMap }
 import ./grammar
 import ./names
 
-pub type Roster { pub readonly key_names: List<Text>, outlines: SortedMap<Text, ()> }
+pub type Roster {
+  pub readonly key_names: List<Text>,
+  indexes: Map<Text, Size>,
+  // These are in order, so that a long list needn't try each name at every `#`.
+  outlines: SortedMap<Text, ()>,
+}
+  claim are_indexes_of(@indexes, @key_names)
   claim are_outlines_of(@outlines, @key_names)
+
+spec fn are_indexes_of(indexes: Map<Text, Size>, key_names: [Text]) -> Bool {
+  every identity, index in indexes {
+    index < key_names.size and grammar.identity_of(key_names[index]) == identity
+  }
+}
 
 spec fn are_outlines_of(outlines: SortedMap<Text, ()>, key_names: [Text]) -> Bool {
   outlines.is_valid()
@@ -19,10 +31,26 @@ spec fn are_outlines_of(outlines: SortedMap<Text, ()>, key_names: [Text]) -> Boo
 pub fn Roster.of(key_names: List<Text>) -> Roster {
   claim result.key_names == key_names
 
-  var outlines = SortedMap.new<Text, ()>()
-  for name in key_names { _ = outlines.put(names.outline(name), ()) }
+  var indexes = Map<Text, Size>(), outlines = SortedMap.new<Text, ()>()
+  for index, name in key_names {
+    indexes[names.identity(name)] = index
+    _ = outlines.put(names.outline(name), ())
+  }
 
-  Roster { key_names, outlines }
+  Roster { key_names, indexes, outlines }
+}
+
+// The place in `key_names` of the key that has this name.
+pub fn Roster.find(self, name: Str) -> Size? {
+  claim if result is some(index) { @is_named(index, name) }
+
+  @indexes.get(names.identity(name))
+}
+
+pub spec fn Roster.is_named(self, index: Size, name: Str) -> Bool {
+  index < @key_names.size
+    and grammar.identity_of(name) is some(identity)
+    and grammar.identity_of(@key_names[index]) == identity
 }
 
 pub fn Roster.has_name_beginning(self, text: Str) -> Bool {

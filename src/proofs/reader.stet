@@ -15,36 +15,25 @@ spec fn has_no_repeats(lines: [Line]) -> Bool {
   }
 }
 
-spec fn index_of(name: Text, key_indexes: Map<Text, Size>) -> Size? {
-  key_indexes.get(try grammar.identity_of(name))
-}
-
-spec fn finds_keys(listed: [Text], key_indexes: Map<Text, Size>, intended: Set<Size>) -> Bool {
+spec fn finds_keys(listed: [Text], roster: Roster, intended: Set<Size>) -> Bool {
   listed.size == intended.size
     and (every key in intended {
-      any name in listed { index_of(name, key_indexes) == key }
+      any name in listed { roster.is_named(key, name) }
     })
     and every name in listed {
-      index_of(name, key_indexes) is some(key) and intended.has(key)
+      any key in intended { roster.is_named(key, name) }
     }
 }
 
-spec fn looks_up(value: Str, key_indexes: Map<Text, Size>, intended: Set<Size>) -> Bool {
+spec fn looks_up(value: Str, roster: Roster, intended: Set<Size>) -> Bool {
   any listed: List<Text> {
-    grammar.spells_names(value, listed) and finds_keys(listed, key_indexes, intended)
+    grammar.spells_names(value, listed) and finds_keys(listed, roster, intended)
   }
 }
 
-proof fn lookup_finds_keys(
-  value: Str,
-  key_indexes: Map<Text, Size>,
-  intended: Set<Size>,
-  keys: [DraftKey],
-) {
-  require looks_up(value, key_indexes, intended)
-  require every name, index in key_indexes {
-    index < keys.size and grammar.identity_of(keys[index].name) == name
-  }
+proof fn lookup_finds_keys(value: Str, roster: Roster, intended: Set<Size>, keys: [DraftKey]) {
+  require looks_up(value, roster, intended)
+  require roster.key_names == keys.map(key => key.name)
 
   claim grammar.spells_keys(value, intended, keys)
 }
@@ -71,17 +60,12 @@ spec fn keys_match(key_lines: [Line], keys: [DraftKey]) -> Bool {
   }
 }
 
-spec fn locks_match(
-  lock_lines: [Line],
-  key_names: [Text],
-  key_indexes: Map<Text, Size>,
-  locks: [Lock],
-) -> Bool {
+spec fn locks_match(lock_lines: [Line], roster: Roster, locks: [Lock]) -> Bool {
   locks.size == lock_lines.size and every at in 0..locks.size {
     locks[at].name == lock_lines[at].entry.name
       and looks_up(
-        grammar.list_in(lock_lines[at].entry.rest, key_names),
-        key_indexes,
+        grammar.list_in(lock_lines[at].entry.rest, roster.key_names),
+        roster,
         locks[at].intended,
       )
   }
@@ -105,19 +89,15 @@ proof fn keys_are_as_written(source: [Str], lines: [Line], keys: [DraftKey]) {
 proof fn locks_are_as_written(
   source: [Str],
   lines: [Line],
-  key_names: [Text],
-  key_indexes: Map<Text, Size>,
+  roster: Roster,
   keys: [DraftKey],
   locks: [Lock],
 ) {
   spec lock_lines = lines.filter(line => line.entry.kind == :lock)
 
   require every line in lines { line.is_in(source) }
-  require locks_match(lock_lines, key_names, key_indexes, locks)
-  require key_names == keys.map(key => key.name)
-  require every name, index in key_indexes {
-    index < keys.size and grammar.identity_of(keys[index].name) == name
-  }
+  require locks_match(lock_lines, roster, locks)
+  require roster.key_names == keys.map(key => key.name)
 
   claim every lock in locks {
     any line in source { grammar.gives_lock(line, lock, keys) }
@@ -133,8 +113,8 @@ proof fn locks_are_as_written(
     grammar.gives_lock(source[lock_lines[at].number - 1], locks[at], keys)
   } by {
     lookup_finds_keys(
-      grammar.list_in(lock_lines[at].entry.rest, key_names),
-      key_indexes,
+      grammar.list_in(lock_lines[at].entry.rest, roster.key_names),
+      roster,
       locks[at].intended,
       keys,
     )
