@@ -80,6 +80,39 @@ fn read_entry(line: Str) -> Entry? {
   if entries.is_blank_or_comment(line) { none } else { entries.parse_entry(line) }
 }
 
+// A schedule's lines, sorted by kind. The roster includes the keys whose cuts are unreadable, so
+// that their locks aren't blamed as well.
+data Sheet { pins: List<Line>, keys: List<Line>, locks: List<Line>, roster: Roster }
+
+fn Sheet.of(take lines: List<Line>) -> Sheet {
+  claim result.is_for(old lines)
+
+  var pins = List<Line>(), keys = List<Line>(), locks = List<Line>()
+  for line in take lines {
+    match line.entry.kind {
+      :pins => pins.push(line)
+      :key => keys.push(line)
+      :lock => locks.push(line)
+    }
+  }
+
+  roster = Roster.of(keys.map(line => line.entry.name))
+  Sheet { pins, keys, locks, roster }
+}
+
+fn Sheet.missing_kinds(self) -> List<Problem> {
+  var problems = List<Problem>()
+  for (kind, count) in [(Kind.pins, @pins.size), (Kind.key, @keys.size), (Kind.lock, @locks.size)] {
+    if count == 0 {
+      problems.push(Problem { line: none, mistake: :missing(kind) })
+    }
+  }
+
+  problems
+}
+
+fn Sheet.value_on(self, line: Line) -> Str { notes.value_of(line.entry, @roster) }
+
 // Turns each line into either an item or a problem.
 fn parse_each<T>(
   lines: [Line],
@@ -136,6 +169,43 @@ fn parse_lock(lock_name: Str, key_list: Str, roster: Roster) -> Lock {
   Lock { name: lock_name, intended }
 }
 
+fn Sheet.read_pins(self, edit problems: List<Problem>) -> List<PinCount> {
+  proved require every line in @pins { line.entry.kind == :pins }
+  claim problems.size >= old problems.size
+  claim if problems.size == old problems.size { pins_match(@pins, result) }
+
+  parse_each(@pins, edit problems, line => entries.parse_pins(@value_on(line)))
+}
+
+fn Sheet.read_keys(
+  self,
+  pins: PinCount?,
+  fill: Range?,
+  edit problems: List<Problem>,
+) -> List<DraftKey> {
+  proved require every line in @keys { line.entry.kind == :key }
+  claim problems.size >= old problems.size
+  claim if problems.size == old problems.size and pins is not none { keys_match(@keys, result) }
+  claim if problems.size == old problems.size and fill is none {
+    every key in result { not key.cuts.has(none) }
+  }
+
+  notation = Notation.of(@keys.map(line => @value_on(line)), pins, fill)
+  parse_each(@keys, edit problems, line => DraftKey {
+    name: line.entry.name,
+    line: line.number,
+    cuts: notation.parse_cuts(@value_on(line)),
+  })
+}
+
+fn Sheet.read_locks(self, edit problems: List<Problem>) -> List<Lock> {
+  proved require every line in @locks { line.entry.kind == :lock }
+  claim problems.size >= old problems.size
+  claim if problems.size == old problems.size { locks_match(@locks, @roster, result) }
+
+  parse_each(@locks, edit problems, line => parse_lock(line.entry.name, @value_on(line), @roster))
+}
+
 // A cut can only be open if there's a range to `fill` it from.
 pub fn read_draft(text: Str, fill: Range?) -> Draft {
   // No line is skipped: apart from blanks and comments, each one is the pins, a key or a lock.
@@ -162,56 +232,19 @@ pub fn read_draft(text: Str, fill: Range?) -> Draft {
 
   var problems = List<Problem>()
   lines = read_lines(text.lines(), edit problems)
-  pins_lines = lines.filter(line => line.entry.kind == :pins)
-  key_lines = lines.filter(line => line.entry.kind == :key)
-  lock_lines = lines.filter(line => line.entry.kind == :lock)
-
-  // This includes the keys whose cuts are unreadable, so that their locks aren't blamed as well.
-  roster = Roster.of(key_lines.map(line => line.entry.name))
-  pin_counts = parse_each(
-    pins_lines,
-    edit problems,
-    line => entries.parse_pins(notes.value_of(line.entry, roster)),
-  )
-  key_values = key_lines.map(line => notes.value_of(line.entry, roster))
-  notation = Notation.of(key_values, pin_counts.first(), fill)
-  keys = parse_each(key_lines, edit problems, line => DraftKey {
-    name: line.entry.name,
-    line: line.number,
-    cuts: notation.parse_cuts(notes.value_of(line.entry, roster)),
-  })
-
-  locks = parse_each(lock_lines, edit problems, line => {
-    parse_lock(line.entry.name, notes.value_of(line.entry, roster), roster)
-  })
-
+  spec unsorted = lines
+  sheet = Sheet.of(lines)
+  pin_counts = sheet.read_pins(edit problems)
+  keys = sheet.read_keys(pin_counts.first(), fill, edit problems)
+  locks = sheet.read_locks(edit problems)
   problems.sort_by(problem => problem.line else 0)
-  if pins_lines.is_empty() {
-    problems.push(Problem { line: none, mistake: :missing(:pins) })
-  }
-
-  if key_lines.is_empty() {
-    problems.push(Problem { line: none, mistake: :missing(:key) })
-  }
-
-  if lock_lines.is_empty() {
-    problems.push(Problem { line: none, mistake: :missing(:lock) })
-  }
-
+  problems.append(sheet.missing_kinds())
   if not problems.is_empty() { fail Unreadable { problems } }
 
   [pins] = pin_counts else panic("a missing or repeated pins line is a problem")
-  proof kinds_add_up(lines)
-  prove pins_lines.size == 1 and keys.size == key_lines.size and locks.size == lock_lines.size
-  prove grammar.value_in(pins_lines[0].entry.rest).parse_digits(10) == pins
-  prove keys_match(key_lines, keys)
-  prove locks_match(lock_lines, roster, locks)
-  prove roster.key_names == keys.map(key => key.name)
-  prove grammar.gives_pins(text.lines()[pins_lines[0].number - 1], pins)
-  proof keys_are_as_written(text.lines(), lines, keys)
-  proof locks_are_as_written(text.lines(), lines, roster, keys, locks)
-  proof names_are_clear(text.lines(), lines, Draft { pins, keys, locks })
-  Draft { pins, keys, locks }
+  draft = Draft { pins, keys, locks }
+  proof draft_is_as_written(text.lines(), unsorted, sheet, draft)
+  draft
 }
 
 // Reads a schedule in which every cut is given.

@@ -15,6 +15,13 @@ spec fn has_no_repeats(lines: [Line]) -> Bool {
   }
 }
 
+spec fn Sheet.is_for(self, lines: [Line]) -> Bool {
+  @pins == lines.filter(line => line.entry.kind == :pins)
+    and @keys == lines.filter(line => line.entry.kind == :key)
+    and @locks == lines.filter(line => line.entry.kind == :lock)
+    and @roster.key_names == @keys.map(line => line.entry.name)
+}
+
 spec fn finds_keys(listed: [Text], roster: Roster, intended: Set<Size>) -> Bool {
   listed.size == intended.size
     and (every key in intended {
@@ -50,6 +57,12 @@ proof fn kinds_add_up(lines: [Line]) {
     == lines.filter(line => line.entry.kind == :pins).size
       + lines.filter(line => line.entry.kind == :key).size
       + lines.filter(line => line.entry.kind == :lock).size
+}
+
+spec fn pins_match(pins_lines: [Line], pin_counts: [PinCount]) -> Bool {
+  pin_counts.size == pins_lines.size and every at in 0..pin_counts.size {
+    grammar.value_in(pins_lines[at].entry.rest).parse_digits(10) == pin_counts[at]
+  }
 }
 
 spec fn keys_match(key_lines: [Line], keys: [DraftKey]) -> Bool {
@@ -135,4 +148,27 @@ proof fn names_are_clear(source: [Str], lines: [Line], schedule: Draft) {
   // Names only have to differ within a kind.
   kind_has_no_repeats(lines, :key)
   kind_has_no_repeats(lines, :lock)
+}
+
+// If each kind of line was read without a problem, the draft is just what the text says.
+proof fn draft_is_as_written(source: [Str], lines: [Line], sheet: Sheet, draft: Draft) {
+  require sheet.is_for(lines), has_no_repeats(lines), every line in lines { line.is_in(source) }
+  require every index in 0..source.size {
+    grammar.is_ignored(source[index]) or any line in lines { line.number == index + 1 }
+  }
+
+  require pins_match(sheet.pins, [draft.pins]), keys_match(sheet.keys, draft.keys)
+  require locks_match(sheet.locks, sheet.roster, draft.locks)
+
+  claim lines.size == 1 + draft.keys.size + draft.locks.size
+  claim grammar.adds_nothing(draft, source)
+  claim every line in source { grammar.is_covered(line, draft) }
+  claim grammar.has_clear_names(draft)
+
+  kinds_add_up(lines)
+  prove sheet.roster.key_names == draft.keys.map(key => key.name)
+  prove grammar.gives_pins(source[sheet.pins[0].number - 1], draft.pins)
+  keys_are_as_written(source, lines, draft.keys)
+  locks_are_as_written(source, lines, sheet.roster, draft.keys, draft.locks)
+  names_are_clear(source, lines, draft)
 }
