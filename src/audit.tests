@@ -6,6 +6,7 @@ fn one_lock(bittings: [List<Depth>], intended: Size) -> Schedule {
     pins: bittings[0].size,
     keys: bittings.map(cuts => Key { name: "{cuts}", cuts }),
     locks: [Lock { name: "door", intended: Set.of(List.filled_by(intended, key => Size(key))) }],
+    form: :run,
   }
 }
 

@@ -2,7 +2,7 @@
 part proofs/draft
 
 import ./rules
-import ./schedule { Depth, Key, Limits, Lock, PinCount, Schedule }
+import ./schedule { Depth, Form, Key, Limits, Lock, PinCount, Schedule }
 
 // The depths that an open cut may be given.
 pub data Range { low: Depth, high: Depth } where low <= high
@@ -70,6 +70,12 @@ pub fn Draft.bittings(self) -> Bittings {
   @keys.map(key => key.bitting())
 }
 
+// An open key's written cuts count too, even once that key is left out of the complete part.
+pub fn Draft.form(self) -> Form {
+  is_deep = @keys.any(key => key.cuts.any(cut => cut is some(depth) and depth > 9))
+  if is_deep { :spaced } else { :run }
+}
+
 // Which of the `kept` keys the lock lists, by their places in `kept`.
 fn kept_keys_of(lock: Lock, kept: [Size]) -> Set<Size> {
   claim is_part_of(result, lock, kept)
@@ -104,7 +110,7 @@ pub fn Draft.complete_part(self) -> Schedule {
     if intended.size > 0 { locks.push(Lock { name: lock.name, intended }) }
   }
 
-  schedule = Schedule { pins: @pins, keys, locks }
+  schedule = Schedule { pins: @pins, keys, locks, form: @form() }
   prove every limits: Limits {
     schedule.is_sound(limits) == rules.is_sound(self, bittings, limits)
   } by {

@@ -147,8 +147,7 @@ fn fill_in(text: Str, range: Range, limits: Limits) -> Outcome {
   complete = written.complete_part()
   audit = Audit.of(complete, limits)
   if not audit.passes() {
-    form = report.Form.of_draft(written)
-    report.write_faults(complete, limits, audit, form, bytes => { _ = Stderr.write(bytes) })
+    report.write_faults(complete, limits, audit, bytes => { _ = Stderr.write(bytes) })
     return :failed
   }
 

@@ -254,10 +254,13 @@ pub fn read_schedule(text: Str) -> Schedule {
     any read_draft(given, _) returned written { given == text and written.is_same_as(result) }
   }
 
-  Draft { pins, keys, locks } = take read_draft(text, none)
+  draft = read_draft(text, none)
+  form = draft.form()
+  Draft { pins, keys, locks } = take draft
   Schedule {
     pins,
     keys: keys.map(key => Key { name: key.name, cuts: key.bitting() else panic("no cut is open") }),
     locks,
+    form,
   }
 }

@@ -16,6 +16,7 @@ test "entries can come in any order, and names match whatever their case" {
     pins: 2,
     keys: [Key { name: "A 1", cuts: [1, 10] }, Key { name: "Master", cuts: [3, 5] }],
     locks: [Lock { name: "Büro", intended: Set.of([Size(1), 0]) }],
+    form: :spaced,
   }
 }
 

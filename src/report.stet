@@ -2,27 +2,9 @@
 import io
 import ./audit { Audit, LockAudit }
 import ./combinations { Account, Holders }
-import ./draft { Draft }
 import ./odometer
 import ./pinning { Chamber }
 import ./schedule { Depth, Limits, Schedule }
-
-// How bittings are written. It's one form for them all, since a schedule that has a depth over 9
-// can refuse a run of digits, even for another key.
-pub table Form | separator: Str {
-  run          | ""
-  spaced       | " "
-}
-
-fn Form.of(schedule: Schedule) -> Form {
-  if schedule.keys.any(key => key.cuts.any(cut => cut > 9)) { :spaced } else { :run }
-}
-
-// An open key's written cuts count too.
-pub fn Form.of_draft(draft: Draft) -> Form {
-  is_deep = draft.keys.any(key => key.cuts.any(cut => cut is some(depth) and depth > 9))
-  if is_deep { :spaced } else { :run }
-}
 
 // A report can be far larger than its schedule, so it's passed to `add` a line at a time.
 pub fn write(
@@ -34,33 +16,28 @@ pub fn write(
 ) {
   proved require audit.is_for(schedule)
 
-  form = Form.of(schedule)
   for lock, lock_audit in audit.locks {
-    write_lock(schedule, lock, lock_audit, lists_combinations, form, add)
+    write_lock(schedule, lock, lock_audit, lists_combinations, add)
   }
 
-  write_faults(schedule, limits, audit, form, add)
-  write_idle_keys(schedule, form, add)
+  write_faults(schedule, limits, audit, add)
+  write_idle_keys(schedule, add)
   add("{verdict(schedule, audit)}\n")
 }
 
-pub fn write_faults<E>(
-  schedule: Schedule,
-  limits: Limits,
-  audit: Audit,
-  form: Form,
-  add: fn([u8]) fails E,
-) {
-  write_wrong_doors(schedule, audit, form, add)
-  write_steep_cuts(schedule, limits, audit, form, add)
+pub fn write_faults<E>(schedule: Schedule, limits: Limits, audit: Audit, add: fn([u8]) fails E) {
+  write_wrong_doors(schedule, audit, add)
+  write_steep_cuts(schedule, limits, audit, add)
   write_thin_wafers(schedule, limits, audit, add)
 }
 
-fn bitting(cuts: [Depth], form: Form) -> Text { cuts.map(cut => "{cut}").join(form.separator) }
+fn bitting(schedule: Schedule, cuts: [Depth]) -> Text {
+  cuts.map(cut => "{cut}").join(schedule.form.separator)
+}
 
-fn key_label(schedule: Schedule, index: Size, form: Form) -> Text {
+fn key_label(schedule: Schedule, index: Size) -> Text {
   key = schedule.keys[index]
-  "key \"{key.name}\" ({bitting(key.cuts, form)})"
+  "key \"{key.name}\" ({bitting(schedule, key.cuts)})"
 }
 
 fn chamber_label(chamber: Chamber) -> Text {
@@ -79,7 +56,6 @@ fn write_lock(
   lock: Size,
   audit: LockAudit,
   lists_combinations: Bool,
-  form: Form,
   add: fn([u8]) fails io.Error,
 ) {
   proved require audit.is_for(schedule, lock)
@@ -99,32 +75,26 @@ fn write_lock(
         "unlisted"
       }
 
-      add("    {bitting(cuts, form)}  {label}\n")
+      add("    {bitting(schedule, cuts)}  {label}\n")
     })
   }
 
   add("\n")
 }
 
-fn write_wrong_doors<E>(schedule: Schedule, audit: Audit, form: Form, add: fn([u8]) fails E) {
+fn write_wrong_doors<E>(schedule: Schedule, audit: Audit, add: fn([u8]) fails E) {
   for index, lock in schedule.locks {
     for key in audit.locks[index].wrong_keys {
-      add("WRONG DOOR  {key_label(schedule, key, form)} opens \"{lock.name}\"\n")
+      add("WRONG DOOR  {key_label(schedule, key)} opens \"{lock.name}\"\n")
     }
   }
 }
 
-fn write_steep_cuts<E>(
-  schedule: Schedule,
-  limits: Limits,
-  audit: Audit,
-  form: Form,
-  add: fn([u8]) fails E,
-) {
+fn write_steep_cuts<E>(schedule: Schedule, limits: Limits, audit: Audit, add: fn([u8]) fails E) {
   for index, key in schedule.keys {
     for position in audit.keys[index].steep_after {
       step = (key.cuts[position + 1] - key.cuts[position]).abs()
-      add("STEEP CUT   {key_label(schedule, index, form)} steps by {step}")
+      add("STEEP CUT   {key_label(schedule, index)} steps by {step}")
       add(" between pins {position + 1} and {position + 2} (the most is {limits.max_step})\n")
     }
   }
@@ -141,12 +111,12 @@ fn write_thin_wafers<E>(schedule: Schedule, limits: Limits, audit: Audit, add: f
 }
 
 // Such a key may be one that's lost or retired, or it may have been left off a lock by mistake.
-fn write_idle_keys(schedule: Schedule, form: Form, add: fn([u8]) fails io.Error) {
+fn write_idle_keys(schedule: Schedule, add: fn([u8]) fails io.Error) {
   var in_use = Set<Size>()
   for lock in schedule.locks { in_use.add_all(lock.intended) }
   for key in 0..schedule.keys.size {
     if not in_use.has(key) {
-      add("note        {key_label(schedule, key, form)} isn't meant to open any lock\n")
+      add("note        {key_label(schedule, key)} isn't meant to open any lock\n")
     }
   }
 }

@@ -9,7 +9,14 @@ pub data Key { name: Text, cuts: List<Depth> }
 // `intended` has the keys that are meant to open the lock, as indexes into the schedule's keys.
 pub data Lock { name: Text, intended: Set<Size> } where intended.size > 0
 
-pub data Schedule { pins: PinCount, keys: List<Key>, locks: List<Lock> }
+// How bittings are printed. It's one form for them all, since a schedule that has a depth over 9
+// can refuse a run of digits, even for another key.
+pub table Form | separator: Str {
+  run          | ""
+  spaced       | " "
+}
+
+pub data Schedule { pins: PinCount, keys: List<Key>, locks: List<Lock>, form: Form }
   where every key in keys { key.cuts.size == pins },
     every lock in locks {
       every key in lock.intended { key < keys.size }
