@@ -4,13 +4,13 @@ import io
 import system
 import unix { Stderr }
 import ./audit { Audit }
-import ./draft { Range }
+import ./draft { Draft, Range }
 import ./fill { Filling }
 import ./reader
 import ./report
 import ./rewrite
 import ./rules
-import ./schedule { Depth, Limits }
+import ./schedule { Depth, Limits, Schedule }
 
 // Checks a master key schedule for keys that open the wrong doors, steep cuts and thin wafers.
 // FILE, or - for standard input, has lines such as "pins: 5", "key Master: 13542" and
@@ -29,7 +29,7 @@ table Outcome | exit_code: u8 {
   passed      | 0
   failed      | 1
   unreadable  | 2
-  report_lost | 3
+  output_lost | 3
 }
 
 fn print_error(message: Str) { Log.line("keycheck: {system.unquoted_line(message)}") }
@@ -78,7 +78,7 @@ fn check(text: Str, limits: Limits, lists_combinations: Bool) -> Outcome {
     passes = audit.passes()
   }) catch e {
     print_error("the report is incomplete: {e}")
-    return :report_lost
+    return :output_lost
   }
 
   if passes { :passed } else { :failed }
@@ -98,6 +98,32 @@ fn print_schedule(text: Str) {
   claim if succeeds { io.printed() == text }
 
   io.with_stdout(add => add(text))
+}
+
+// Prints the schedule's faults on standard error, and returns whether it has any.
+fn report_any_faults(schedule: Schedule, limits: Limits) -> Bool {
+  claim result == not schedule.is_sound(limits)
+
+  audit = Audit.of(schedule, limits)
+  report.write_faults(schedule, limits, audit, bytes => { _ = Stderr.write(bytes) })
+  not audit.passes()
+}
+
+// Prints the user's text as far as it's filled, and names the key that filling stopped at, if any.
+fn print_filling(text: Str, written: Draft, filling: Filling, limits: Limits) -> Outcome {
+  filled = rewrite.filled_text(text, written, filling.bittings)
+  if filling.stuck is none and not passes_check(filled, limits) {
+    panic("the filled schedule doesn't pass the check")
+  }
+
+  print_schedule(filled) catch e {
+    print_error("the filled schedule is incomplete: {e}")
+    return :output_lost
+  }
+
+  key = filling.stuck else return :passed
+  print_error("no safe bitting for key \"{written.keys[key].name}\"")
+  :failed
 }
 
 fn fill_in(text: Str, range: Range, limits: Limits) -> Outcome {
@@ -144,27 +170,9 @@ fn fill_in(text: Str, range: Range, limits: Limits) -> Outcome {
     return :unreadable
   }
 
-  complete = written.complete_part()
-  audit = Audit.of(complete, limits)
-  if not audit.passes() {
-    report.write_faults(complete, limits, audit, bytes => { _ = Stderr.write(bytes) })
-    return :failed
-  }
+  if report_any_faults(written.complete_part(), limits) { return :failed }
 
-  filling = Filling.of(written, range, limits)
-  filled = rewrite.filled_text(text, written, filling.bittings)
-  if filling.stuck is none and not passes_check(filled, limits) {
-    panic("the filled schedule doesn't pass the check")
-  }
-
-  print_schedule(filled) catch e {
-    print_error("the filled schedule is incomplete: {e}")
-    return :report_lost
-  }
-
-  key = filling.stuck else return :passed
-  print_error("no safe bitting for key \"{written.keys[key].name}\"")
-  :failed
+  print_filling(text, written, Filling.of(written, range, limits), limits)
 }
 
 fn main() -> u8 {
