@@ -33,6 +33,13 @@ fn with_tool(scene: fn()) {
   scenarios.run(main, autostart: false, files: [("sound", sound), ("unsound", unsound)], scene)
 }
 
+// Expects the command to exit with 2 and print nothing, and returns its standard error.
+fn refusal_for(arguments: Str, input: [u8] = []) -> Text {
+  outcome = run_command(arguments, input: input)
+  expect outcome.exit_code == 2 and outcome.stdout == ""
+  outcome.stderr
+}
+
 test "a sound schedule passes, from a file or from standard input" with scenarios {
   with_tool(() => {
     report = """
@@ -128,8 +135,7 @@ test "each limit has to be given once, as a whole number" with scenarios {
       "--max-step 4 --min-wafer 1.5",
       "{limits} --max-step 9",
     ] {
-      outcome = run_command("sound {options}")
-      expect outcome.exit_code == 2 and outcome.stdout == ""
+      expect refusal_for("sound {options}") != ""
     }
   })
 }
@@ -153,9 +159,8 @@ test "an unreadable schedule gets its problems and no report" with scenarios {
 test "a key or a lock whose name can't be seen is incomplete" with scenarios {
   with_tool(() => {
     for kind, value in Map.of_pairs([("key", "111"), ("lock", "Master")]) {
-      outcome = run_command("- {limits}", input: "{sound}\n{kind} \u{200b}: {value}")
-      expect outcome.exit_code == 2 and outcome.stdout == ""
-      expect outcome.stderr.starts_with("keycheck: line 7: this {kind} has no name\n")
+      errors = refusal_for("- {limits}", input: "{sound}\n{kind} \u{200b}: {value}")
+      expect errors.starts_with("keycheck: line 7: this {kind} has no name\n")
     }
   })
 }
@@ -174,9 +179,8 @@ test "a key with only its first cut isn't taken for a run of digits" with scenar
     start = "pins: 2\nkey Master: 10 8\nkey A: 12 10\nlock Office: Master, A"
     expect run_command("- {limits}", input: "{start}\nkey Lost: 12 8").exit_code == 1
 
-    outcome = run_command("- {limits}", input: "{start}\nkey Lost: 12")
-    expect outcome.exit_code == 2 and outcome.stdout == ""
-    expect outcome.stderr.starts_with("keycheck: line 5: ")
+    errors = refusal_for("- {limits}", input: "{start}\nkey Lost: 12")
+    expect errors.starts_with("keycheck: line 5: ")
   })
 }
 
@@ -208,10 +212,9 @@ test "the whole report matches a model, however the schedule is typed" (
   })
 }
 
-fn expect_refusal(building: Building, input: Str, line_number: Int) {
-  outcome = run_command(options_for(building), input: input)
-  expect outcome.exit_code == 2 and outcome.stdout == ""
-  expect outcome.stderr.count("keycheck: line {line_number}: ") == 1
+fn expect_refused_at(building: Building, input: Str, line_number: Int) {
+  errors = refusal_for(options_for(building), input: input)
+  expect errors.count("keycheck: line {line_number}: ") == 1
 }
 
 test "any schedule is refused for one slip in an entry, or a repeat of it" (
@@ -227,10 +230,10 @@ test "any schedule is refused for one slip in an entry, or a repeat of it" (
   with_tool(() => {
     for slip in Slip.all {
       spoiled = lines[..at] + [slip.applied_to(lines[at])] + lines[at + 1..]
-      expect_refusal(building, untidy.file(spoiled, edit rng), at + 1)
+      expect_refused_at(building, untidy.file(spoiled, edit rng), at + 1)
     }
 
-    expect_refusal(building, untidy.file(lines + [lines[at]], edit rng), lines.size + 1)
+    expect_refused_at(building, untidy.file(lines + [lines[at]], edit rng), lines.size + 1)
   })
 }
 
@@ -243,8 +246,7 @@ test "a sound schedule is refused if any one of its entries is cut short" with s
         if line[..size].ends_with(": Master") { continue }
 
         input = lines[..index].join("\n") + "\n{line[..size]}\n" + lines[index + 1..].join("\n")
-        outcome = run_command("- {limits}", input: input)
-        expect outcome.exit_code == 2 and outcome.stdout == ""
+        expect refusal_for("- {limits}", input: input) != ""
       }
     }
   })
@@ -353,8 +355,7 @@ test "a ? is unreadable without --fill, and so is a run if the range goes over 9
       ("", shop, `line 7: can't read "?" as a depth`),
       ("--fill 8-12", "pins: 3\nkey M: 898\nkey A: ? ? ?\nlock One: M, A\n", "put spaces between"),
     ] {
-      outcome = run_command("- {limits} {options}", input: input)
-      expect outcome.exit_code == 2 and outcome.stdout == "" and outcome.stderr.contains(message)
+      expect refusal_for("- {limits} {options}", input: input).contains(message)
     }
   })
 }
@@ -365,8 +366,7 @@ test "--fill needs one range of whole numbers, and can't go with --list" with sc
       "", "5", "7-1", "1-", "-7", "-1-7", "1--7", "+1-7", "1-7-9", "1.5-7", "a-z", "1-7 --list",
       "1-7 --fill 1-7",
     ] {
-      outcome = run_command("sound {limits} --fill {range}")
-      expect outcome.exit_code == 2 and outcome.stdout == "" and outcome.stderr.contains("--fill")
+      expect refusal_for("sound {limits} --fill {range}").contains("--fill")
     }
 
     expect run_command("sound {limits} --fill 4-4").exit_code == 0
@@ -522,8 +522,7 @@ test "a note doesn't complete an entry, and needs a space before it" with scenar
       ),
       ("{start}#spare\nlock Office: Master, Office\n", `line 3: can't read "#" as a depth`),
     ] {
-      outcome = run_command("- {limits}", input: input)
-      expect outcome.exit_code == 2 and outcome.stdout == "" and outcome.stderr.contains(message)
+      expect refusal_for("- {limits}", input: input).contains(message)
     }
   })
 }
@@ -599,9 +598,8 @@ test "a name with a # that only begins like a key's is unknown" with scenarios {
   with_tool(() => {
     (key, listed) = each(("Apt #4", "Apt #5"), ("Apt#4", "Apt #4"), ("Apt #4", "Apt # lobby"))
     input = "{apartments.replace("Apt #4", key)}lock Four: M, {listed}\n"
-    outcome = run_command("- {limits}", input: input)
-    expect outcome.exit_code == 2 and outcome.stdout == ""
-    expect outcome.stderr.starts_with("keycheck: line 6: there's no key named \"{listed}\"\n")
+    errors = refusal_for("- {limits}", input: input)
+    expect errors.starts_with("keycheck: line 6: there's no key named \"{listed}\"\n")
   })
 }
 
@@ -626,9 +624,8 @@ test "an entry that lacks its colon is refused, though its note has one" with sc
       ("key Lost 135 # was: 551\nlock Hall: M\n", 3),
       ("key A: 155\nlock Hall M, A # spare: M\n", 4),
     ] {
-      outcome = run_command("- {limits}", input: "pins: 3\nkey M: 135\n{lines}")
-      expect outcome.exit_code == 2 and outcome.stdout == ""
-      expect outcome.stderr.starts_with("keycheck: line {number}: a colon may be missing")
+      errors = refusal_for("- {limits}", input: "pins: 3\nkey M: 135\n{lines}")
+      expect errors.starts_with("keycheck: line {number}: a colon may be missing")
     }
   })
 }
