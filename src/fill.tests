@@ -64,12 +64,12 @@ test "each key gets the bitting that a model gives it" (seed: u64) {
   for offset in 0..20 { expect_model_choices(Plan.from_seed(seed +% u64(offset))) }
 }
 
-test "so does a master of many rooms" (seed: u64) {
+test "a master of many rooms gets the bitting that a model gives it" (seed: u64) {
   set_time_limit(120s)
   expect_model_choices(Plan.with_open_master(seed))
 }
 
-test "so does each of many rooms that are alike" (seed: u64) {
+test "each of many rooms that are alike gets the bitting that a model gives it" (seed: u64) {
   set_time_limit(120s)
   expect_model_choices(Plan.with_like_rooms(seed))
 }

@@ -1,5 +1,6 @@
 // A slow and obvious --fill, which tries every bitting in turn and checks the whole schedule for
-// each. It's written from the ticket, and must not call the real code.
+// each. It's written from the rules under "Choosing cuts" in README.md, and must not call the real
+// code.
 import random
 
 // A cut is none while it's open. Each lock is a list of its keys.
