@@ -80,6 +80,8 @@ test "--fill needs one range of whole numbers, and can't go with --list" with sc
       expect refusal_for("sound {limits} --fill {range}").contains("--fill")
     }
 
+    input = "pins: 3\nkey M: 135\nkey A: ???\nlock Hall: M, A\n"
+    expect refusal_for("- {limits} --list --fill 1-7", input: input).contains("--list")
     expect run_command("sound {limits} --fill 4-4").exit_code == 0
   })
 }

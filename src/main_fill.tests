@@ -105,3 +105,43 @@ test "a ? is unreadable without --fill, and so is a run if the range goes over 9
     }
   })
 }
+
+test "a range over 9 puts no spaces in --fill's fault lines" with scenarios {
+  with_tool(() => {
+    input = "pins: 2\nkey M: 0 9\nkey B: ? ?\nlock Hall: M, B\n"
+    stderr = "STEEP CUT   key \"M\" (09) steps by 9 between pins 1 and 2 (the most is 8)\n"
+    expect run_command("- --max-step 8 --min-wafer 2 --fill 0-12", input: input)
+      == CommandResult { exit_code: 1, stderr }
+  })
+}
+
+test "--fill cuts a grand master, and rooms that alternate between two wings" with scenarios {
+  with_tool(() => {
+    schedule = """
+      pins: 4
+      key GM: ????
+      key East: 5735
+      key West: 7535
+      key E1: ????
+      key W1: ????
+      key E2: ????
+      key W2: ????
+      key E3: ????
+      lock E1: GM, East, E1
+      lock W1: GM, West, W1
+      lock E2: GM, East, E2
+      lock W2: GM, West, W2
+      lock E3: GM, East, E3
+
+      """
+    filled = [
+      ("GM: ????", "GM: 1131"),
+      ("E1: ????", "E1: 1137"),
+      ("W1: ????", "W1: 1151"),
+      ("E2: ????", "E2: 1163"),
+      ("W2: ????", "W2: 1171"),
+      ("E3: ????", "E3: 1361"),
+    ]
+    expect_fill("--max-step 6 --fill 1-7", schedule, filled)
+  })
+}

@@ -51,3 +51,10 @@ test "a sound schedule is refused if any one of its entries is cut short" with s
     }
   })
 }
+
+test "a run that could be one cut is told to use spaces" with scenarios {
+  with_tool(() => {
+    input = "pins: 2\nkey M: 10 8\nkey Lost: 12\nlock Hall: M\n"
+    expect refusal_for("- {limits}", input: input).contains("put spaces between the cuts")
+  })
+}

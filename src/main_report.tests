@@ -96,3 +96,121 @@ test "every bitting in the report has spaces if any key has a depth over 9" with
       == CommandResult { exit_code: 1, stdout }
   })
 }
+
+test "a key on no lock is checked, and a key can be too steep at every pin" with scenarios {
+  with_tool(() => {
+    input = """
+      pins: 4
+      key Master: 2464
+      key Shop: 3484
+      key Yard: 2716
+      key Retired: 3464
+      lock Shop: Master, Shop
+      lock Gate: Yard
+
+      """
+    stdout = """
+      lock "Shop"
+        depths        [2 3] 4 [6 8] 4
+        combinations  4: 2 intended, 1 wrong, 1 unlisted
+
+      lock "Gate"
+        depths        2 7 1 6
+        combinations  1: 1 intended, 0 wrong, 0 unlisted
+
+      WRONG DOOR  key "Retired" (3464) opens "Shop"
+      STEEP CUT   key "Yard" (2716) steps by 5 between pins 1 and 2 (the most is 4)
+      STEEP CUT   key "Yard" (2716) steps by 6 between pins 2 and 3 (the most is 4)
+      STEEP CUT   key "Yard" (2716) steps by 5 between pins 3 and 4 (the most is 4)
+      THIN WAFER  lock "Shop" needs a wafer of 1 at pin 1, between depths 2 and 3 (the least is 2)
+      note        key "Retired" (3464) isn't meant to open any lock
+      FAIL: 1 wrong door, 3 steep cuts and 1 thin wafer in 4 keys and 2 locks
+
+      """
+    expect run_command("- {limits}", input: input) == CommandResult { exit_code: 1, stdout }
+  })
+}
+
+test "twins count as one combination, and each opens the other's door" with scenarios {
+  with_tool(() => {
+    input = """
+      pins: 2
+      key A: 15
+      key B: 33
+      key Twin: 33
+      key C: 35
+      lock Hall: A, B
+      lock Shed: Twin, C
+
+      """
+    stdout = """
+      lock "Hall"
+        depths        [1 3] [3 5]
+        combinations  4: 1 intended, 2 wrong, 1 unlisted
+          13  unlisted
+          15  intended "A"
+          33  intended "B", WRONG "Twin"
+          35  WRONG "C"
+
+      lock "Shed"
+        depths        3 [3 5]
+        combinations  2: 1 intended, 1 wrong, 0 unlisted
+          33  intended "Twin", WRONG "B"
+          35  intended "C"
+
+      WRONG DOOR  key "Twin" (33) opens "Hall"
+      WRONG DOOR  key "C" (35) opens "Hall"
+      WRONG DOOR  key "B" (33) opens "Shed"
+      FAIL: 3 wrong doors, 0 steep cuts and 0 thin wafers in 4 keys and 2 locks
+
+      """
+    expect run_command("- {limits} --list", input: input) == CommandResult { exit_code: 1, stdout }
+  })
+}
+
+test "a one-pin schedule's cut can have two digits, and lines can be in any order" with scenarios {
+  with_tool(() => {
+    input = """
+      lock Vault: grand  MASTER, Vault
+      key Vault: 14
+      key Grand Master: 12
+      pins: 1
+
+      """
+    stdout = """
+      lock "Vault"
+        depths        [12 14]
+        combinations  2: 2 intended, 0 wrong, 0 unlisted
+
+      PASS: 0 wrong doors, 0 steep cuts and 0 thin wafers in 2 keys and 1 lock
+
+      """
+    expect run_command("- --max-step 0 --min-wafer 2", input: input) == CommandResult { stdout }
+  })
+}
+
+test "a leading zero puts no spaces in the report's bittings" with scenarios {
+  with_tool(() => {
+    input = """
+      pins: 2
+      key M: 07 1
+      key B: 1 3
+      lock Hall: M, B
+
+      """
+    stdout = """
+      lock "Hall"
+        depths        [1 7] [1 3]
+        combinations  4: 2 intended, 0 wrong, 2 unlisted
+          11  unlisted
+          13  intended "B"
+          71  intended "M"
+          73  unlisted
+
+      PASS: 0 wrong doors, 0 steep cuts and 0 thin wafers in 2 keys and 1 lock
+
+      """
+    expect run_command("- --max-step 6 --min-wafer 2 --list", input: input)
+      == CommandResult { stdout }
+  })
+}
