@@ -1,44 +1,26 @@
 #!/bin/sh
-# Tests the output and exit codes of the built program, $PROGRAM. It runs in an empty folder.
+# Tests the output and exit codes of the built program.
 set -eu
-
-# Runs a command, saves what it prints in the files out and err, and checks its exit code.
-expect_exit() {
-  expected_code=$1
-  shift
-  code=0
-  "$@" > out 2> err || code=$?
-  if [ "$code" != "$expected_code" ]; then
-    echo "$*: expected exit code $expected_code, but got $code: $(cat err)"
-    exit 1
-  fi
-}
-
-expect_text() {
-  grep -qF -- "$2" "$1" || { echo "expected '$2' in $1, but got: $(cat "$1")"; exit 1; }
-}
+. "$(dirname "$0")/helpers.sh"
 
 check() { "$PROGRAM" --max-step 4 --min-wafer 2 "$@"; }
+check_on_full_disk() { check "$@" > /dev/full; }
 
 printf 'pins: 2\nkey Master: 11\nkey A: 33\nlock Office: Master, A\n' > schedule
 expect_exit 0 check schedule
 expect_text out PASS
 
 # A report that can't be written must not look like a pass.
-code=0
-check schedule > /dev/full 2> err || code=$?
-[ "$code" = 3 ] || { echo "expected exit code 3 on a full disk, but got $code"; exit 1; }
+expect_exit 3 check_on_full_disk schedule
 
 # Nor must a filled schedule, whether or not every key got a bitting.
 printf '\357\273\277pins: 2\r\nkey Master: 11\r\nkey A: ??\r\nlock Office: Master, A' > open
-for range in 1-7 1-1; do
-  code=0
-  check open --fill $range > /dev/full 2> err || code=$?
-  [ "$code" = 3 ] || { echo "expected exit code 3 on a full disk, but got $code"; exit 1; }
-done
+expect_exit 3 check_on_full_disk open --fill 1-7
+expect_exit 3 check_on_full_disk open --fill 1-1
 
 expect_exit 0 check open --fill 1-7
-sed 's/??/13/' open | cmp - out
+sed 's/??/13/' open > wanted
+expect_same wanted out
 
 echo 'key B: 13' >> schedule
 expect_exit 1 check - < schedule
