@@ -20,7 +20,6 @@ These are the ones that neither SPEC.md nor README.md gives.
 - A schedule has to be UTF-8, with no control characters but tabs, even in its comments and notes. Marks that change the direction of text count as control characters, and the replacement character U+FFFD counts as damage.
 - A schedule is refused if it has no key or no lock, two keys or two locks with one name, or a second `pins` line. So is a lock that lists no keys, or lists one twice.
 - Each bad line is reported once, for the first mistake that's found in it. A `pins`, `key` or `lock` line with a lone `#` before its first colon is told that a colon may be missing, whatever else is wrong with its name. A line that starts with any other word isn't an entry.
-- All of a schedule's locks have the same number of pins.
 - A depth is a whole number from 0. In a one-pin schedule, `12` is a single cut.
 - Only an ordinary space or a tab lets a `#` start a note. A no-break space or a wide space doesn't.
 
@@ -32,13 +31,11 @@ These are the ones that neither SPEC.md nor README.md gives.
 ### The check and its report
 - A key that no lock names is complete. It's checked like any other key, and the report points it out.
 - Two keys may have the same cuts. They count as one combination, and each opens the other's doors.
-- The ordinary check has no shallowest or deepest cut.
 - Pins are numbered from 1, in the order that the cuts are written.
-- A wafer's thickness is the difference between two neighboring depths that a lock accepts at one pin.
 - Only listed keys are held to the allowed step. An unlisted combination is counted even if it's too steep to cut.
 - Only a key's depth over 9 puts spaces in printed bittings. A leading zero or a `--fill` range doesn't, even where it gets a run of digits refused.
 
 ### Filling
 - A fault among the complete keys stops `--fill` even if no key is open.
 - A lock whose keys are all still open accepts nothing until one of them is filled.
-- The cuts that I wrote in an open key count like any others. So `111??` has no safe bitting, and with two pins, `10 ?` means that `35` and `3?` need spaces, and puts spaces in the fault lines.
+- The cuts that I wrote in an open key count toward its safety, and toward the rules on spaces. So `111??` has no safe bitting, and with two pins, `10 ?` means that `35` and `3?` need spaces, and puts spaces in the fault lines.

@@ -1,19 +1,13 @@
 # keycheck
 
-Checks a master key schedule before any key is cut. It names each key that opens a wrong door, each key whose neighboring cuts are too far apart, and each lock that needs too thin a master wafer. It also accounts for every combination that each lock accepts, and can choose safe cuts for new keys.
+keycheck is a terminal tool for a locksmith who is planning the keys for a building. It reads a *schedule*, which is a text file that lists the keys, the locks, and which keys are meant to open each lock. Before any key is cut, it names each key that would open a wrong door, each key whose neighboring cuts are too far apart, and each lock that would need too thin a wafer. It can also choose the cuts for new keys.
 
-    stet build
-    tmp/main example.txt --max-step 4 --min-wafer 2
+A key has one cut for each pin in a lock, and its row of cut depths, such as 35243, is its *bitting*. Where a lock's keys have different depths at a pin, a small spacer called a *master wafer* lets that pin accept both. The wafer is as thick as the difference between two neighboring depths there. The lock then opens for any *combination* of the depths that its pins accept, including mixtures that nobody planned. That's how a key comes to open a wrong door.
 
-- `--max-step` is the most that neighboring cuts may differ by, and `--min-wafer` is the thinnest wafer allowed. Both are required, and are counted in depths. A value exactly at a limit is allowed.
-- `--list` also prints every combination of each lock.
-- `--fill LOW-HIGH` prints the schedule with its open cuts chosen, in place of the report. See "Choosing cuts".
-- `-` in place of the file reads standard input.
+Some of this is proved, which means that the compiler has shown it to hold for every schedule. It's proved that the check finds exactly the wrong doors, steep cuts and thin wafers that a schedule has, and that each bitting that the tool chooses is the lowest that's safe by the rules under "Choosing cuts". Reading the file and the command line, deciding which names match, and printing the report are only tested. "What's proved" and "What's only tested", at the end of this page, have the details.
 
-It exits with 0 if the schedule passes, 1 if it fails, 2 if the schedule or the command line is unreadable or incomplete, and 3 if the report couldn't be written. If its output is a pipe that's closed early, as by `| head`, it exits with 141.
-
-## The schedule
-This is example.txt:
+## Checking a schedule
+The file example.txt has the schedule for a small shop:
 
     # A small shop
     pins: 5
@@ -28,11 +22,92 @@ This is example.txt:
     lock Front door: Master, Office, Store
     lock Closet: Master, Cleaner
 
-A schedule has one `pins` line, a `key` line with each key's cuts, and a `lock` line with the keys that are meant to open each lock, in any order. If a depth is over 9, put spaces between the cuts, as in `3 5 10 4 3`. A key also needs spaces if it could pass for one cut, as `12` could in a two-pin schedule where another key is `10 8`. A line that starts with `#` is a comment.
+Build the tool and check that schedule, from this folder:
 
-If any line is unreadable or incomplete, each such line is reported and nothing is checked. Two mistakes can't be caught that way:
-- **A schedule that's cut short can pass,** if what's left is still well formed, as when a file loses its last lines or a lock loses its last key. Compare the numbers of keys and locks in the report's last line with what you expect.
+    stet build
+    tmp/main example.txt --max-step 4 --min-wafer 2
+
+Those limits say that a key's neighboring cuts may differ by 4 at most, and that no wafer may be thinner than 2. The tool prints this report, and exits with 1 because the schedule fails:
+
+    lock "Office"
+      depths        [3 5] 5 [2 4] 4 3
+      combinations  4: 2 intended, 0 wrong, 2 unlisted
+
+    lock "Store room"
+      depths        3 [5 7] 2 [4 6] 3
+      combinations  4: 2 intended, 0 wrong, 2 unlisted
+
+    lock "Front door"
+      depths        [3 5] [5 7] [2 4] [4 6] 3
+      combinations  16: 3 intended, 1 wrong, 12 unlisted
+
+    lock "Closet"
+      depths        [3 5] 5 2 [4 6] 3
+      combinations  4: 2 intended, 0 wrong, 2 unlisted
+
+    WRONG DOOR  key "Cleaner" (55263) opens "Front door"
+    STEEP CUT   key "Store" (37263) steps by 5 between pins 2 and 3 (the most is 4)
+    FAIL: 1 wrong door, 1 steep cut and 0 thin wafers in 4 keys and 4 locks
+
+The findings come last. The cleaner's key was only meant for the closet, but each of its cuts matches one of the front door's keys, so it opens that door too.
+
+Above them, `depths` shows what each lock accepts at each pin, with brackets where it has wafers. Any choice of one depth per pin opens it. Each such combination is *wrong* if a listed key that shouldn't open the lock is cut to it, *intended* if only the lock's own keys are, and otherwise *unlisted*. Unlisted combinations don't fail a schedule, but a key that's cut to one later will open that door.
+
+## Filling in a new key
+Write `?` for each cut that you want the tool to choose. In plan.txt, the office key has been lost. Its cuts stay in the schedule, under a name that no lock lists, so that it has to stay out of every door. A new key takes its place:
+
+    pins: 5
+    key Master: 35243
+    key Store: 37263
+    key Lost: 55443
+    key Office: 5????
+    lock Office: Master, Office
+    lock Store room: Master, Store
+    lock Front door: Master, Office, Store
+
+This command chooses a depth from 1 to 7 for each `?`:
+
+    tmp/main plan.txt --max-step 5 --min-wafer 2 --fill 1-7
+
+It prints the same schedule with the new key's cuts filled in:
+
+    pins: 5
+    key Master: 35243
+    key Store: 37263
+    key Lost: 55443
+    key Office: 51211
+    lock Office: Master, Office
+    lock Store room: Master, Store
+    lock Front door: Master, Office, Store
+
+To see how to pin the locks, save that schedule and check it. Always save it to a new file, since the shell would empty plan.txt before it's read.
+
+    tmp/main plan.txt --max-step 5 --min-wafer 2 --fill 1-7 > tmp/filled.txt
+    tmp/main tmp/filled.txt --max-step 5 --min-wafer 2
+
+Cut the new key, and repin its locks to the depths in that report. If the remaining keys of some lock still let the lost one in, `--fill` gives you a WRONG DOOR line instead, and one of those keys has to be replaced too.
+
+## Before you cut any keys
+A schedule can pass and still have any of these problems, so look for them yourself.
+- **`--fill` protects only masters from filing.** A lost key, or another room's key, may be fileable into a filled one. For example, it can give two rooms 11215 and 11227, and deepening two cuts turns the first into the second.
+- **A filled key can be one depth from another lock's unlisted combination.** The rule on worn keys compares keys with keys, and not with all that a lock accepts. For example, 121 can be chosen beside a lock for 113 and 331, which also opens for 111 and 131.
+- **The ordinary check has no deepest cut,** and no shallowest. A key that's cut to `98 99 98` passes.
+- **A schedule that's cut short can pass,** if what's left is still well formed. If the file lost whole keys or locks, the counts in the report's last line will be lower than you expect. Those counts don't show that a lock lost its last key, so read the end of the file too.
+- **A line that you append can go unchecked.** If the file has no final line break, the new line joins the last one, and can become part of a note or a comment there.
 - **Look-alike letters make different names.** A Latin A and a Cyrillic А differ, as O and 0 do. If you have a key of each name, a lock can list the wrong one and still pass.
+
+## The command line
+- `--max-step` is the most that neighboring cuts may differ by, and `--min-wafer` is the thinnest wafer allowed. Both are required, and are counted in depths. A value exactly at a limit is allowed.
+- `--list` also prints every combination of each lock.
+- `--fill LOW-HIGH` prints the schedule with its open cuts chosen, in place of the report. It can't be used with `--list`.
+- `-` in place of the file reads standard input.
+
+The tool exits with 0 if the schedule passes, 1 if it fails, 2 if the schedule or the command line is unreadable or incomplete, and 3 if the report couldn't be written. If its output is a pipe that's closed early, as by `| head`, it exits with 141.
+
+## Writing a schedule
+A schedule has one `pins` line, which gives the number of pins in every lock. It has a `key` line with each key's cuts, and a `lock` line with the keys that are meant to open each lock. The lines can come in any order, and one that starts with `#` is a comment. If any line is unreadable or incomplete, each such line is reported and nothing is checked.
+
+If a depth is over 9, put spaces between the cuts, as in `3 5 10 4 3`. A key also needs spaces if it could pass for one cut, as `12` could in a two-pin schedule where another key is `10 8`. If any key has a depth over 9, every bitting is printed with spaces between its cuts, in the report and in the fault lines from `--fill`.
 
 ### Notes
 A `pins`, `key` or `lock` line can end with a note:
@@ -48,30 +123,8 @@ A lock can still list keys such as `Apt #4` and `#7`. In its list, a `#` is part
 - **A note can't follow `Apt` in a lock's list if you have a key such as `Apt #4`.** `Apt # lobby` is then refused as an unknown key. List another key last, or put the note on a line of its own.
 - **A note can't start before the first colon.** If you leave that colon out and your note has one, as in `key Lost 55443 # was: 55441`, the line is refused. That goes for any `#` before the first colon that has a space or a tab just before it, and a space, a tab or that colon just after it. Names such as `Room #4` and `Apt #B` are allowed, so **`#was:` can't be caught**: `key Lost 55443 #was: 55441` is read as a key named `Lost 55443 #was`. Put a space after a note's `#`.
 
-## The report
-    ...
-    lock "Front door"
-      depths        [3 5] [5 7] [2 4] [4 6] 3
-      combinations  16: 3 intended, 1 wrong, 12 unlisted
-
-    lock "Closet"
-      depths        [3 5] 5 2 [4 6] 3
-      combinations  4: 2 intended, 0 wrong, 2 unlisted
-
-    WRONG DOOR  key "Cleaner" (55263) opens "Front door"
-    STEEP CUT   key "Store" (37263) steps by 5 between pins 2 and 3 (the most is 4)
-    FAIL: 1 wrong door, 1 steep cut and 0 thin wafers in 4 keys and 4 locks
-
-`depths` shows what the lock accepts at each pin, with brackets where it has wafers. Any choice of one depth per pin opens it. Each such combination is *wrong* if a listed key that shouldn't open the lock is cut to it, *intended* if only the lock's own keys are, and otherwise *unlisted*. Unlisted combinations don't fail a schedule, but a key that's cut to one later will open that door.
-
-If any key has a depth over 9, every bitting has spaces between its cuts, in the report and in the fault lines from `--fill`.
-
 ## Choosing cuts
-With `--fill LOW-HIGH`, any of a key's cuts may be `?`, as in `35???` or `3 5 ? ? ?`. Such a key is *open*. The tool prints your schedule with each such `?` replaced by a depth from LOW to HIGH. Every other byte stays, even a cut that's outside that range. If HIGH is over 9, every key needs spaces between its cuts. `--fill` can't be used with `--list`.
-
-    tmp/main plan.txt --max-step 5 --min-wafer 2 --fill 1-7 > filled.txt
-
-Send the output to a new file, since the shell would empty plan.txt before it's read.
+With `--fill LOW-HIGH`, any of a key's cuts may be `?`, as in `35???` or `3 5 ? ? ?`. Such a key is *open*. The tool prints your schedule with each such `?` replaced by a depth from LOW to HIGH. Every other byte stays, even a cut that's outside that range. If HIGH is over 9, every key needs spaces between its cuts.
 
 Open keys are filled one at a time: the key that's listed on the most locks first, with ties in line order. Until its turn, an open key is left out of the schedule and its locks. Each gets its lowest safe bitting, comparing depths from pin 1. Taking your complete keys and those filled so far as the others, a bitting is safe if:
 1. With it, the schedule has no wrong door, steep cut or thin wafer.
@@ -91,20 +144,6 @@ An unreadable schedule or a failed write exits as it does for the check.
 
 **An earlier choice can leave a later key with no safe bitting,** because a filled key is never changed. So that message doesn't mean that no schedule would work. Try a wider range, more open cuts, or cuts of your own for an earlier key.
 
-### Replacing a lost key
-Keep the lost key's cuts in the schedule, under a name that no lock lists, so that it has to stay out of every door. Put an open key in its place:
-
-    pins: 5
-    key Master: 35243
-    key Store: 37263
-    key Lost: 55443
-    key Office: 5????
-    lock Office: Master, Office
-    lock Store room: Master, Store
-    lock Front door: Master, Office, Store
-
-The command above gives `key Office: 51211`. Cut that key, and repin its locks to the depths that the ordinary check shows for filled.txt. If the remaining keys of some lock still let the lost one in, you get a WRONG DOOR line instead, and one of those keys has to be replaced too.
-
 ### Adding a floor
 Add an open floor master, an open key for each room, and their locks:
 
@@ -114,7 +153,7 @@ Add an open floor master, an open key for each room, and their locks:
     lock Room 201: Master, Floor 2, 201
     lock Room 202: Master, Floor 2, 202
 
-The floor master is on the most locks, so it's filled first. Added to filled.txt, these get 72243, 72215 and 72246.
+The floor master is on the most locks, so it's filled first. Added to tmp/filled.txt and filled with the same options, these get 72243, 72215 and 72246.
 
 ### Time and memory
 These were measured with `--max-step 7 --min-wafer 2 --fill 0-9`. Each room has one lock, which also lists the grand master.
@@ -134,23 +173,23 @@ These were measured with `--max-step 7 --min-wafer 2 --fill 0-9`. Each room has 
 For these keys, the time grows with about the square of the number of rooms, and memory in step with it. The last kind is slower because no two rooms are alike. A key's search can go on from an earlier key's bitting only if the two have the same written cuts, and their locks have the same complete keys and masters. Otherwise it starts from the lowest cuts. Keys with dozens of open pins can be slow even in a small schedule.
 
 ## What's proved
-For any schedule that the reader accepts:
+These hold for any schedule that the tool accepts as readable:
 - Each key has the name and the cuts that its line gives, and a cut is open only where the line has a `?`. Without `--fill`, none is open. Each lock has its line's name, and just the keys that the line names. The number of pins is the one that's written.
 - Those cuts, keys and pins come only from what's before the line's note. Nothing in a note is taken for any of them. In a lock's list, the note starts at the first `#` after a space or a tab that no key's name accounts for, by the rule under "Notes". No entry has a `#` that stands alone before its first colon, but that doesn't protect you from `#was:`.
 - No line is skipped, and nothing is made up. Each line is a blank, a comment or a complete entry, and none has a control character other than a tab.
 - No name is blank, and no two keys or two locks have the same name.
 
-For that schedule, and any limits:
+These hold for the check of that schedule, under any limits:
 - The wrong doors that are found are exactly those that a listed key opens and isn't meant to.
 - The steep cuts and thin wafers that are found are exactly those that break your limits.
 - Each lock's depths are just those of its intended keys, and each of those keys opens it.
 - Each combination that opens a lock is exactly one of intended, wrong and unlisted. The lock's three counts are the numbers of each kind, and its total is the number of them all.
 - `--list` goes through each of those combinations once, and nothing else, unless writing fails. The keys that are found for a combination are just those that are cut to it, each rightly marked as intended or wrong.
 - The step and wafer limits are the ones that were read from the command line, and are never swapped. Every finding is handed to the code that prints the report.
-- The check passes only a schedule that has none of those three faults, and fails only one that has some. It does neither if the reader refused the schedule, or if writing the report failed.
+- The check passes only a schedule that has none of those three faults, and fails only one that has some. It does neither if the schedule was refused as unreadable, or if writing the report failed.
 - Once the command line is accepted, the tool exits with 0 only if the check passed, or if `--fill` filled every key.
 
-For `--fill`, with any range:
+These hold for `--fill`, with any range:
 - Nothing is filled if the complete keys have a fault, and they're only blamed if they have one.
 - The open key that's listed on the most locks goes first, and so on down. Each gets its lowest safe bitting by the four rules, beside the complete keys and those that went before it.
 - Filling stops at a key only if that key has no safe bitting. It and the later keys get none.
