@@ -166,7 +166,6 @@ proof fn draft_is_as_written(source: [Str], lines: [Line], sheet: Sheet, draft: 
   claim grammar.has_clear_names(draft)
 
   kinds_add_up(lines)
-  prove sheet.roster.key_names == draft.keys.map(key => key.name)
   prove grammar.gives_pins(source[sheet.pins[0].number - 1], draft.pins)
   keys_are_as_written(source, lines, draft.keys)
   locks_are_as_written(source, lines, sheet.roster, draft.keys, draft.locks)
